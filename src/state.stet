@@ -1,0 +1,40 @@
+// The stored data, and the rules that every change to it follows.
+import server/saved_state { Tx }
+import server/store
+import ./fluid { Fluid }
+
+pub const instructor_role = 1
+pub const admin_role = 2
+
+const name_characters = ascii_set("abcdefghijklmnopqrstuvwxyz0123456789-")
+
+// Names have one spelling, so that "Water" can't be stored beside "water".
+pub type Name = Text
+  where 1 <= it.size <= 64 and it.bytes.all(byte => name_characters.has(byte)),
+    "must be 1 to 64 lower-case letters, digits and hyphens"
+
+// Anyone may read all of this, and the instructors share it.
+pub type State { pub fluids: store.Table<Text, Fluid> = store.Table() }
+pub State is store.Tables
+
+pub const database = saved_state.Database<State>.new()
+
+pub State is saved_state.Stored {
+  keeps_members = true
+
+  fn rules(before: State, after: State, edit tx: Tx) {
+    State { fluids } = after  // A new table won't compile until it's listed here.
+
+    is_instructor = tx.role >= instructor_role
+    tx.guard_rule(
+      "only instructors change fluids",
+      fluids.all_changes(before.fluids, (_, _, _) => is_instructor),
+    )
+
+    tx.guard_rule(
+      "there are at most 1,000 fluids",
+      fluids.size() <= 1_000,
+      message: "There can be at most 1,000 fluids.",
+    )
+  }
+}

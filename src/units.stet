@@ -1,0 +1,7 @@
+// The numbers that come in from outside. Their limits are far beyond any real problem, and keep
+// every product and quotient of them finite and above zero.
+
+pub type Kelvin = F64 where 1.0 <= it <= 100_000.0, "must be 1 to 100000 kelvin"
+
+// A size, a speed or a property, in SI units.
+pub type Positive = F64 where 1e-9 <= it <= 1e9, "must be 1e-9 to 1e9"
