@@ -1,5 +1,7 @@
 // These tests run the real server on a simulated network, disk and clock.
+import json
 import server/scenarios { TestClient, anonymous, as_user, kill, start }
+import ./fluid { Fluid }
 import ./samples
 
 fn with_server(scenario: fn()) {
@@ -36,5 +38,20 @@ test "a table that can't be interpolated is refused" with scenarios {
     ] {
       expect admin.put("/fluids/water", table).status() == 400
     }
+  })
+}
+
+test "anyone reads the fluids, and an instructor deletes one" with scenarios {
+  with_server(() => {
+    (admin, student) = (log_in("admin"), anonymous())
+    expect admin.put("/fluids/water", samples.water_json).status() == 201
+    expect admin.put("/fluids/Water", samples.water_json).status() == 404
+    expect student.get("/fluids").body == `{"names":["water"]}`
+    expect json.decode<Fluid>(student.get("/fluids/water").body) == samples.water()
+
+    expect student.delete("/fluids/water").status() == 401
+    expect admin.delete("/fluids/water").status() == 204
+    expect admin.delete("/fluids/water").status() == 404
+    expect student.get("/fluids/water").status() == 404
   })
 }
