@@ -30,7 +30,7 @@ fn main() {
   http_config = http.Config {
     max_body: 65_536,
     staff_role: instructor_role,
-    logged_params: ["name"],
+    logged_params: ["id", "name"],
   }
 
   // Check the settings first, since opening the data may upgrade it, and that can't be undone.

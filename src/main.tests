@@ -1,6 +1,6 @@
 // These tests run the real server on a simulated network, disk and clock.
 import json
-import server/scenarios { TestClient, anonymous, as_user, kill, start }
+import server/scenarios { Reply, TestClient, anonymous, as_user, kill, start }
 import ./fluid { Fluid }
 import ./samples
 
@@ -53,5 +53,49 @@ test "anyone reads the fluids, and an instructor deletes one" with scenarios {
     expect admin.delete("/fluids/water").status() == 204
     expect admin.delete("/fluids/water").status() == 404
     expect student.get("/fluids/water").status() == 404
+  })
+}
+
+fn add_instructor(by: TestClient, name: Str) -> Reply {
+  by.post(
+    "/instructors",
+    json.object().put("name", name).put("password", "{name} password").finish(),
+  )
+}
+
+test "only the admin adds and removes instructors, whose work stays" with scenarios {
+  with_server(() => {
+    admin = log_in("admin")
+    id = add_instructor(admin, "ann").text_at("id")
+    expect add_instructor(admin, "ann").status() == 409
+    expect admin.get("/instructors").text_at("instructors.1.id") == id
+
+    ann = log_in("ann")
+    expect ann.put("/fluids/water", samples.water_json).status() == 201
+    for (client, status) in [(ann, 403), (anonymous(), 401)] {
+      expect add_instructor(client, "bo").status() == status
+      expect client.get("/instructors").status() == status
+      expect client.delete("/instructors/{id}").status() == status
+    }
+
+    expect admin.delete("/instructors/{id}").status() == 204
+    expect admin.delete("/instructors/{id}").status() == 404
+    expect ann.delete("/fluids/water").status() == 401
+    expect anonymous().get("/fluids/water").status() == 200
+
+    admin_id = admin.get("/instructors").text_at("instructors.0.id")
+    expect admin.delete("/instructors/{admin_id}").status() == 403
+  })
+}
+
+test "a new password and logging out each end a session" with scenarios {
+  with_server(() => {
+    admin = log_in("admin")
+    change = `{"old_password":"admin password","new_password":"a better password"}`
+    expect admin.put("/me/password", change.replace("admin", "wrong")).status() == 403
+    renewed = as_user("admin").with_login(admin.put("/me/password", change))
+    expect admin.get("/instructors").status() == 401
+    expect renewed.post("/logout", "").status() == 204
+    expect renewed.get("/instructors").status() == 401
   })
 }
