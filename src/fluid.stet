@@ -17,3 +17,54 @@ pub type Rows = List<Properties>
     "must be in order of rising temperature"
 
 pub data Fluid is Json { rows: Rows }
+
+pub fn Fluid.lowest(self) -> Kelvin { @rows[0].temperature }
+pub fn Fluid.highest(self) -> Kelvin { @rows[@rows.size - 1].temperature }
+
+// Whether the temperature is within the table, whose first and last rows count.
+pub spec fn covers(fluid: Fluid, temperature: F64) -> Bool {
+  fluid.rows[0].temperature <= temperature <= fluid.rows[fluid.rows.size - 1].temperature
+}
+
+spec fn is_between(value: F64, a: F64, b: F64) -> Bool { a <= value <= b or b <= value <= a }
+
+spec fn lies_between(found: Properties, below: Properties, above: Properties) -> Bool {
+  below.temperature <= found.temperature <= above.temperature
+    and is_between(found.density, below.density, above.density)
+    and is_between(found.viscosity, below.viscosity, above.viscosity)
+    and is_between(found.conductivity, below.conductivity, above.conductivity)
+    and is_between(found.specific_heat, below.specific_heat, above.specific_heat)
+}
+
+// Whether the temperature and every property lie between those of two neighboring rows.
+pub spec fn is_within_rows(fluid: Fluid, found: Properties) -> Bool {
+  any i in 1..fluid.rows.size { lies_between(found, fluid.rows[i - 1], fluid.rows[i]) }
+}
+
+// Interpolates linearly between the two nearest rows. Returns none outside the table.
+pub fn Fluid.properties_at(self, temperature: F64) -> Properties? {
+  claim (result is not none) == covers(self, temperature)
+  claim if result is some(found) {
+    found.temperature == temperature and is_within_rows(self, found)
+  }
+
+  if not (@lowest() <= temperature <= @highest()) { return none }
+  index = max(@rows.partition_point(row => row.temperature < temperature), 1)
+  (below, above) = (@rows[index - 1], @rows[index])
+  fraction = (temperature - below.temperature) / (above.temperature - below.temperature)
+  Properties {
+    temperature,
+    density: blend(below.density, above.density, fraction),
+    viscosity: blend(below.viscosity, above.viscosity, fraction),
+    conductivity: blend(below.conductivity, above.conductivity, fraction),
+    specific_heat: blend(below.specific_heat, above.specific_heat, fraction),
+  }
+}
+
+fn blend(a: Positive, b: Positive, fraction: F64) -> Positive {
+  claim is_between(result, a, b)
+
+  // This form gives a row's own value exactly. The clamp only undoes rounding, which could put the
+  // last bit outside the two values.
+  (a * (1.0 - fraction) + b * fraction).clamp(min(a, b), max(a, b))
+}
