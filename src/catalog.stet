@@ -3,6 +3,7 @@ import error
 import json { Json }
 import server/http { Anyone, Request, Response, Staff }
 import server/verbs { Verbs }
+import ./correlation { Correlation }
 import ./fluid { Fluid }
 import ./state { database, Name }
 
@@ -16,6 +17,13 @@ pub fn add_routes(edit router: http.Router<Text>) {
     // allow(mass-assignment): an instructor sets the whole table.
     group.write("PUT /fluids/:name", save_fluid)
   })
+
+  router.read("GET /correlations", list_correlations)
+  router.read("GET /correlations/:name", show_correlation)
+
+  // allow(mass-assignment): an instructor sets the whole correlation.
+  router.write("PUT /correlations/:name", save_correlation)
+  router.write("DELETE /correlations/:name", delete_correlation)
 }
 
 data Names is Json { names: List<Text> }
@@ -38,6 +46,35 @@ fn delete_fluid(caller: Staff<Text>, request: Request, name: Name) -> Response {
   database.write(request, caller, (state, _) => {
     if not state.fluids.has(name) { fail error.not_found() }
     state.fluids.remove(name)
+    http.empty(204)
+  })
+}
+
+fn list_correlations(_: Anyone, request: Request) -> Names {
+  database.read(request, state => Names { names: state.correlations.all().keys() })
+}
+
+fn show_correlation(_: Anyone, name: Name) -> Correlation {
+  error.found(database.state().correlations.get(name))
+}
+
+fn save_correlation(
+  caller: Staff<Text>,
+  request: Request,
+  name: Name,
+  correlation: Correlation,
+) -> Response {
+  database.write(request, caller, (state, _) => {
+    status: u16 = if state.correlations.has(name) { 200 } else { 201 }
+    state.correlations.put(name, correlation)
+    http.json_of(status, correlation)
+  })
+}
+
+fn delete_correlation(caller: Staff<Text>, request: Request, name: Name) -> Response {
+  database.write(request, caller, (state, _) => {
+    if not state.correlations.has(name) { fail error.not_found() }
+    state.correlations.remove(name)
     http.empty(204)
   })
 }

@@ -99,3 +99,45 @@ test "a new password and logging out each end a session" with scenarios {
     expect renewed.get("/instructors").status() == 401
   })
 }
+
+test "a correlation survives a crash, anyone reads it, and an instructor deletes it"
+    with scenarios {
+  with_server(() => {
+    (admin, student) = (log_in("admin"), anonymous())
+    gnielinski = samples.correlation_json("gnielinski")
+    expect student.put("/correlations/g", gnielinski).status() == 401
+    expect admin.put("/correlations/g", samples.correlation_json("hausen")).status() == 201
+    expect admin.put("/correlations/g", gnielinski).status() == 200
+
+    kill()
+    start([])
+    expect student.get("/correlations").body == `{"names":["g"]}`
+    expect student.get("/correlations/g").body == json.encode(samples.correlation("gnielinski"))
+
+    expect student.delete("/correlations/g").status() == 401
+    expect admin.delete("/correlations/g").status() == 204
+    expect admin.delete("/correlations/g").status() == 404
+    expect student.get("/correlations/g").status() == 404
+  })
+}
+
+test "a correlation that makes no sense is refused, with the reason" with scenarios {
+  with_server(() => {
+    admin = log_in("admin")
+    good = `{"shape":"plate","nusselt":"Re^0.5","ranges":[{"group":"Pr","min":2}],"uncertainty_percent":5}`
+    expect admin.put("/correlations/a", good).status() == 201
+    for (part, replacement, reason) in [
+      ("Re^0.5", "2 Re", "parentheses"),
+      ("Re^0.5", "Gz", "for a plate"),
+      ("Pr", "L_over_D", "for a plate"),
+      (`"min":2`, `"min":2,"max":1`, "min above its max"),
+      (`,"min":2`, "", "needs a min or a max"),
+      (`"min":2`, `"minimum":2`, "minimum"),
+      (`{"group":"Pr","min":2}`, "", "1 to 20 ranges"),
+      (":5", ":-5", "0 to 100"),
+    ] {
+      reply = admin.put("/correlations/a", good.replace(part, replacement))
+      expect reply.status() == 400 and reply.contains(reason)
+    }
+  })
+}

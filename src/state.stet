@@ -1,6 +1,7 @@
 // The stored data, and the rules that every change to it follows.
 import server/saved_state { Tx }
 import server/store
+import ./correlation { Correlation }
 import ./fluid { Fluid }
 
 pub const instructor_role = 1
@@ -14,7 +15,11 @@ pub type Name = Text
     "must be 1 to 64 lower-case letters, digits and hyphens"
 
 // Anyone may read all of this, and the instructors share it.
-pub type State { pub fluids: store.Table<Text, Fluid> = store.Table() }
+pub type State {
+  pub fluids: store.Table<Text, Fluid> = store.Table(),
+  pub correlations: store.Table<Text, Correlation> = store.Table(),
+}
+
 pub State is store.Tables
 
 pub const database = saved_state.Database<State>.new()
@@ -23,12 +28,24 @@ pub State is saved_state.Stored {
   keeps_members = true
 
   fn rules(before: State, after: State, edit tx: Tx) {
-    State { fluids } = after  // A new table won't compile until it's listed here.
+    State { fluids, correlations } = after  // A new table won't compile until it's listed here.
 
     is_instructor = tx.role >= instructor_role
     tx.guard_rule(
       "only instructors change fluids",
       fluids.all_changes(before.fluids, (_, _, _) => is_instructor),
+    )
+
+    tx.guard_rule(
+      "only instructors change correlations",
+      correlations.all_changes(before.correlations, (_, _, _) => is_instructor),
+    )
+
+    // Every round of a calculation tries every correlation, so this limits a request's work.
+    tx.guard_rule(
+      "there are at most 200 correlations",
+      correlations.size() <= 200,
+      message: "There can be at most 200 correlations.",
     )
 
     tx.guard_rule(

@@ -1,0 +1,9 @@
+{
+  "shape": "plate",
+  "nusselt": "0.664 * Re^0.5 * Pr^(1/3)",
+  "ranges": [
+    {"group": "Re", "max": 500000},
+    {"group": "Pr", "min": 0.6}
+  ],
+  "uncertainty_percent": 5
+}
