@@ -40,6 +40,7 @@ pub fn parse(source: Str) -> Formula? {
 // zero or the root of a negative number.
 pub fn Formula.value(self, groups: Groups) -> F64? { @root.value(groups) }
 
+// allow(may-not-terminate): each cycle of these calls consumes a byte, of at most max_bytes.
 fn parse_sum(edit input: Scanner) -> Term? {
   var sum = try parse_product(edit input)
   while eat_operator(edit input, [("+", :add), ("-", :subtract)]) is some(operator) {

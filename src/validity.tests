@@ -1,0 +1,60 @@
+import ./formula
+import ./samples
+
+fn heated_pipe(reynolds: F64) -> Conditions {
+  groups = Groups { reynolds, prandtl: 1.0, peclet: reynolds, length_ratio: 50.0 }
+  Conditions { shape: :pipe, direction: :heating, groups }
+}
+
+fn why_not(correlation: Correlation, conditions: Conditions) -> Text {
+  match judge(correlation, conditions) {
+    :valid(_) => "valid"
+    :rejected(unmet) => unmet.explanation()
+  }
+}
+
+test "a valid correlation gives its Nusselt number" {
+  verdict = judge(samples.correlation("dittus-boelter-heating"), heated_pipe(100_000.0))
+  expect verdict is :valid(nusselt) and nusselt.is_near(230.0, 1e-9)
+}
+
+test "a range includes its ends, and nothing beyond" {
+  gnielinski = samples.correlation("gnielinski")
+  for reynolds in [3e3, 5e6] { expect why_not(gnielinski, heated_pipe(reynolds)) == "valid" }
+  for reynolds in [F64(3e3).nextafter(0.0), F64(5e6).nextafter(6e6)] {
+    expect why_not(gnielinski, heated_pipe(reynolds)) == "It needs 3000 <= Re <= 5000000."
+  }
+}
+
+test "each kind of failed condition is explained" {
+  (name, explanation) = each(
+    ("plate-laminar", "It's for a plate."),
+    ("dittus-boelter-cooling", "It's only for cooling the fluid."),
+    ("hausen", "It needs Re <= 2300."),
+    (
+      "sieder-tate",
+      "It needs mu_over_mu_wall, but the wall's temperature is outside the fluid's table.",
+    ),
+  )
+
+  expect why_not(samples.correlation(name), heated_pipe(20_000.0)) == explanation
+}
+
+test "a formula with no usable result is rejected, though its ranges hold" {
+  nusselt =
+    formula.parse(each("0", "1000 - Re", "1 / 0", "1e300", "1e-300")) else panic("it parses")
+  broken = Correlation { ..samples.correlation("gnielinski"), nusselt }
+  expect judge(broken, heated_pipe(20_000.0)) == :rejected(:usable_result)
+}
+
+test "with no difference in temperature, the fluid isn't heated or cooled" {
+  correlation = samples.correlation(each("dittus-boelter-heating", "dittus-boelter-cooling"))
+  conditions = Conditions { ..heated_pipe(20_000.0), direction: none }
+  expect judge(correlation, conditions) is :rejected(:direction(_))
+}
+
+test "a failed range is sent with the value and the bounds" {
+  :rejected(unmet) = judge(samples.correlation("hausen"), heated_pipe(2_500.0)) else panic("valid")
+  expect json.encode(unmet)
+    == `{"condition":"range","value":2500,"range":{"group":"Re","max":2300}}`
+}
