@@ -1,10 +1,14 @@
 // The tables and correlations in examples/, for the other tests to use.
 import json
 import ./correlation { Correlation }
+import ./flow { Geometry, Pipe, Problem }
 import ./fluid { Fluid }
+import ./units { Kelvin, Positive }
 
 pub const water_json: Str = embed "../examples/fluids/water.json"
+pub const air_json: Str = embed "../examples/fluids/air.json"
 
+pub fn air() -> Fluid { json.decode_strict<Fluid>(air_json) }
 pub fn water() -> Fluid { json.decode_strict<Fluid>(water_json) }
 
 const correlation_files = embed "../examples/correlations/"
@@ -21,4 +25,10 @@ pub fn correlation_json(name: Str) -> Text {
 
 pub fn correlation(name: Str) -> Correlation {
   json.decode_strict<Correlation>(correlation_json(name))
+}
+
+// A pipe that's 20 mm wide and 3 m long.
+pub fn pipe_problem(speed: Positive, inlet: Kelvin, wall: Kelvin) -> Problem {
+  geometry = Geometry.pipe(Pipe { diameter: 0.02, length: 3.0 })
+  Problem { geometry, speed, fluid_temperature: inlet, wall_temperature: wall }
 }

@@ -1,0 +1,125 @@
+// A student's problem, and the physics of its flow. The wall has one temperature all over.
+import json { Json }
+import math { pi }
+import ./correlation { Direction }
+import ./fluid { Fluid, Properties }
+import ./groups { Groups }
+import ./units { Kelvin, Positive }
+import ./validity { Conditions, Nusselt }
+
+pub data Pipe { diameter: Positive, length: Positive }
+
+// The fluid runs along the length, on one side.
+pub data Plate { length: Positive, width: Positive }
+
+pub type Geometry = pipe(Pipe) | plate(Plate)
+pub Geometry is Json { tag = :member("shape") }
+
+// The speed and the fluid's temperature are those at a pipe's inlet, or far from a plate.
+pub data Problem is Json {
+  geometry: Geometry,
+  speed: Positive,
+  fluid_temperature: Kelvin,
+  wall_temperature: Kelvin,
+}
+
+// The temperature at which properties are first read. For a plate that's the film temperature,
+// which is already final.
+pub fn Problem.first_estimate(self) -> F64 {
+  match @geometry {
+    :pipe(_) => @fluid_temperature
+    :plate(_) => (@fluid_temperature + @wall_temperature) / 2.0
+  }
+}
+
+fn Problem.direction(self) -> Direction? {
+  if @wall_temperature == @fluid_temperature { return none }
+  if @wall_temperature > @fluid_temperature { :heating } else { :cooling }
+}
+
+// The length that Re and Nu are based on.
+fn Geometry.scale(self) -> F64 {
+  match self {
+    :pipe(pipe) => pipe.diameter
+    :plate(plate) => plate.length
+  }
+}
+
+// A problem, with the properties that don't depend on the estimate.
+pub type Flow {
+  problem: Problem,
+  // In kg/(m²·s). A pipe's is the inlet's: a gas speeds up as it warms, but its mass flow is fixed.
+  mass_flux: F64,
+  wall_viscosity: F64?,
+}
+
+// Returns none if the first estimate is outside the fluid's table.
+pub fn Flow.of(fluid: Fluid, problem: Problem) -> Flow? {
+  start = try fluid.properties_at(problem.first_estimate())
+  Flow {
+    problem,
+    mass_flux: start.density * problem.speed,
+    wall_viscosity: fluid.properties_at(problem.wall_temperature)?.viscosity,
+  }
+}
+
+pub fn Flow.conditions(self, properties: Properties) -> Conditions {
+  reynolds = @mass_flux * @problem.geometry.scale() / properties.viscosity
+  prandtl = properties.viscosity * properties.specific_heat / properties.conductivity
+  common = Groups { reynolds, prandtl, peclet: reynolds * prandtl }
+  direction = @problem.direction()
+  match @problem.geometry {
+    :plate(_) => Conditions { shape: :plate, direction, groups: common }
+    :pipe(pipe) => {
+      length_ratio = pipe.length / pipe.diameter
+      groups = Groups {
+        ..common,
+        graetz: common.peclet / length_ratio,
+        length_ratio,
+        viscosity_ratio: @wall_viscosity.map(at_wall => properties.viscosity / at_wall),
+      }
+
+      Conditions { shape: :pipe, direction, groups }
+    }
+  }
+}
+
+// What follows from a Nusselt number.
+pub data Transfer is Json {
+  nusselt: Nusselt,
+  coefficient: F64,                 // W/(m²·K)
+  heat_rate: F64,                   // in watts, from the wall to the fluid
+  outlet_temperature: F64? = none,  // for a pipe
+}
+
+pub fn Flow.transfer(self, properties: Properties, nusselt: Nusselt) -> Transfer {
+  coefficient = nusselt * properties.conductivity / @problem.geometry.scale()
+  difference = @problem.wall_temperature - @problem.fluid_temperature
+  match @problem.geometry {
+    :plate(plate) => Transfer {
+      nusselt,
+      coefficient,
+      heat_rate: coefficient * plate.length * plate.width * difference,
+    }
+    :pipe(pipe) => {
+      mass_flow = @mass_flux * pi * pipe.diameter * pipe.diameter / 4.0
+      capacity_rate = mass_flow * properties.specific_heat
+      transfer_units = coefficient * pi * pipe.diameter * pipe.length / capacity_rate
+
+      // The fluid approaches the wall's temperature exponentially along the pipe.
+      rise = difference * -(-transfer_units).expm1()
+      Transfer {
+        nusselt,
+        coefficient,
+        heat_rate: capacity_rate * rise,
+        outlet_temperature: @problem.fluid_temperature + rise,
+      }
+    }
+  }
+}
+
+// The temperature at which properties should have been read, if this transfer is right.
+pub fn Flow.next_estimate(self, transfer: Transfer) -> F64 {
+  outlet = transfer.outlet_temperature else return @problem.first_estimate()
+  (@problem.fluid_temperature + outlet) / 2.0
+}
