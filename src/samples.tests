@@ -3,7 +3,10 @@ import json
 import ./correlation { Correlation }
 import ./flow { Geometry, Pipe, Problem }
 import ./fluid { Fluid }
+import ./groups { Groups }
+import ./selection { Library }
 import ./units { Kelvin, Positive }
+import ./validity { Conditions }
 
 pub const water_json: Str = embed "../examples/fluids/water.json"
 pub const air_json: Str = embed "../examples/fluids/air.json"
@@ -31,4 +34,13 @@ pub fn correlation(name: Str) -> Correlation {
 pub fn pipe_problem(speed: Positive, inlet: Kelvin, wall: Kelvin) -> Problem {
   geometry = Geometry.pipe(Pipe { diameter: 0.02, length: 3.0 })
   Problem { geometry, speed, fluid_temperature: inlet, wall_temperature: wall }
+}
+
+pub fn heated_pipe(reynolds: F64) -> Conditions {
+  groups = Groups { reynolds, prandtl: 1.0, peclet: reynolds, length_ratio: 50.0 }
+  Conditions { shape: :pipe, direction: :heating, groups }
+}
+
+pub fn library(names: [Text] = correlation_names()) -> Library {
+  Map.of(names, name => (copy name, correlation(name)))
 }

@@ -78,6 +78,25 @@ pub fn judge(correlation: Correlation, conditions: Conditions) -> Verdict {
   )
 }
 
+// Uses a correlation whatever its ranges say. Returns how far outside them the flow is, and the
+// Nusselt number, or none if something besides a range rules the correlation out.
+pub fn stretch(correlation: Correlation, conditions: Conditions) -> (F64, Nusselt)? {
+  if wrong_kind(correlation, conditions) is not none { return none }
+  var distance = 0.0
+  for range in correlation.ranges {
+    distance += relative_distance(range, try conditions.groups.get(range.group))
+  }
+
+  (distance, try nusselt_from(correlation, conditions))
+}
+
+// It's relative, so that a miss in Re can be added to one in Pr. Every group is above zero.
+fn relative_distance(range: Range, value: F64) -> F64 {
+  if range.min is some(low) and value < low { return 1.0 - value / low }
+  if range.max is some(high) and value > high { return 1.0 - high / value }
+  0.0
+}
+
 fn wrong_kind(correlation: Correlation, conditions: Conditions) -> Unmet? {
   if correlation.shape != conditions.shape { return :shape(Needs { needs: correlation.shape }) }
   needs = try correlation.only_when

@@ -1,10 +1,5 @@
 import ./formula
-import ./samples
-
-fn heated_pipe(reynolds: F64) -> Conditions {
-  groups = Groups { reynolds, prandtl: 1.0, peclet: reynolds, length_ratio: 50.0 }
-  Conditions { shape: :pipe, direction: :heating, groups }
-}
+import ./samples { heated_pipe }
 
 fn why_not(correlation: Correlation, conditions: Conditions) -> Text {
   match judge(correlation, conditions) {
