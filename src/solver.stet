@@ -1,0 +1,118 @@
+// Repeats a calculation until the temperature at which properties are read settles.
+import json { Json }
+import ./flow { Flow, Problem, Transfer }
+import ./fluid { Fluid, Properties }
+import ./formula { Formula }
+import ./selection { Fit, Library, Rejection }
+import ./validity { Conditions, Nusselt }
+
+const tolerance = 0.0001  // kelvin
+const max_rounds = 100
+
+// One line of the working. It has no trial if no correlation could even be stretched to it.
+pub data Round { properties: Properties, conditions: Conditions, trial: Trial? }
+
+// A correlation's use in a round. One that isn't valid only moves the estimate along.
+pub data Trial {
+  correlation: Text,
+  is_valid: Bool,
+  nusselt: Nusselt,
+  coefficient: F64,
+  next_temperature: F64,
+}
+
+pub data Answer { correlation: Text, formula: Formula, uncertainty_percent: F64, result: Transfer }
+
+// The temperature that was needed, and the ends of the fluid's table.
+pub data OutsideTable { temperature: F64, lowest: F64, highest: F64 }
+
+pub type Outcome = solved(Answer) | not_settled | no_valid_correlation | outside_table(OutsideTable)
+pub Outcome is Json { tag = :member("status") }
+
+// The final conditions are those of the last round, and `rejected` is judged by them. There are no
+// rounds if the first estimate is outside the table.
+pub data Calculation is Json { outcome: Outcome, rejected: List<Rejection>, rounds: List<Round> }
+
+pub fn solve(fluid: Fluid, library: Library, problem: Problem) -> Calculation {
+  flow = Flow.of(fluid, problem) else {
+    outcome = outside_table(fluid, problem.first_estimate())
+    return Calculation { outcome, rejected: [], rounds: [] }
+  }
+
+  var estimate = problem.first_estimate(), rounds = List<Round>()
+  loop {
+    properties = fluid.properties_at(estimate) else panic("every estimate is within the table")
+    round = work_round(library, flow, properties)
+    rounds.push(round)
+
+    trial = round.trial else return conclude(:no_valid_correlation, library, rounds)
+
+    // An early estimate may overshoot the table on the way to an answer that's inside it, so the
+    // next round is at the table's edge instead.
+    next = trial.next_temperature.clamp(fluid.lowest(), fluid.highest())
+    if (next - estimate).abs() <= tolerance {
+      return conclude(outcome_at_rest(fluid, library, flow, round, trial), library, rounds)
+    }
+
+    if rounds.size == max_rounds { return conclude(:not_settled, library, rounds) }
+    estimate = next
+  }
+}
+
+// An early estimate may fall where no correlation is valid, though one is valid at the end, so the
+// nearest stands in until then.
+fn work_round(library: Library, flow: Flow, properties: Properties) -> Round {
+  conditions = flow.conditions(properties)
+  best = selection.best_valid(library, conditions)
+  is_valid = best is not none
+  fit = best else selection.nearest_miss(library, conditions)
+  Round {
+    properties,
+    conditions,
+    trial: fit.map(found => try_fit(flow, properties, found, is_valid)),
+  }
+}
+
+fn try_fit(flow: Flow, properties: Properties, fit: Fit, is_valid: Bool) -> Trial {
+  transfer = flow.transfer(properties, fit.nusselt)
+  Trial {
+    correlation: fit.name,
+    is_valid,
+    nusselt: fit.nusselt,
+    coefficient: transfer.coefficient,
+    next_temperature: flow.next_estimate(transfer),
+  }
+}
+
+// The outcome once the estimate has stopped moving, which it may have done at the table's edge.
+fn outcome_at_rest(
+  fluid: Fluid,
+  library: Library,
+  flow: Flow,
+  last: Round,
+  trial: Trial,
+) -> Outcome {
+  if not trial.is_valid { return :no_valid_correlation }
+  if fluid.properties_at(trial.next_temperature) is none {
+    return outside_table(fluid, trial.next_temperature)
+  }
+
+  chosen = library[trial.correlation]
+  :solved(Answer {
+    correlation: trial.correlation,
+    formula: chosen.nusselt,
+    uncertainty_percent: chosen.uncertainty_percent,
+    result: flow.transfer(last.properties, trial.nusselt),
+  })
+}
+
+fn outside_table(fluid: Fluid, temperature: F64) -> Outcome {
+  :outside_table(OutsideTable { temperature, lowest: fluid.lowest(), highest: fluid.highest() })
+}
+
+fn conclude(take outcome: Outcome, library: Library, take rounds: List<Round>) -> Calculation {
+  require not rounds.is_empty()
+
+  rejected = selection.rejections(library, rounds[rounds.size - 1].conditions)
+  Calculation { outcome, rejected, rounds }
+}
