@@ -2,7 +2,7 @@
 import json { Json }
 import math { pi }
 import ./correlation { Direction }
-import ./fluid { Fluid, Properties }
+import ./fluid { Fluid, Properties, covers }
 import ./groups { Groups }
 import ./units { Kelvin, Positive }
 import ./validity { Conditions, Nusselt }
@@ -55,6 +55,11 @@ pub type Flow {
 
 // Returns none if the first estimate is outside the fluid's table.
 pub fn Flow.of(fluid: Fluid, problem: Problem) -> Flow? {
+  claim (result is not none) == covers(fluid, problem.first_estimate())
+  claim if result is some(flow) {
+    (flow.wall_viscosity is not none) == covers(fluid, problem.wall_temperature)
+  }
+
   start = try fluid.properties_at(problem.first_estimate())
   Flow {
     problem,

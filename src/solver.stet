@@ -1,9 +1,9 @@
 // Repeats a calculation until the temperature at which properties are read settles.
 import json { Json }
 import ./flow { Flow, Problem, Transfer }
-import ./fluid { Fluid, Properties }
+import ./fluid { Fluid, Properties, covers, is_within_rows }
 import ./formula { Formula }
-import ./selection { Fit, Library, Rejection }
+import ./selection { Fit, Library, Rejection, lists_rejections, validly_gives }
 import ./validity { Conditions, Nusselt }
 
 const tolerance = 0.0001  // kelvin
@@ -33,7 +33,47 @@ pub Outcome is Json { tag = :member("status") }
 // rounds if the first estimate is outside the table.
 pub data Calculation is Json { outcome: Outcome, rejected: List<Rejection>, rounds: List<Round> }
 
+// Whether the round's conditions and heat transfer come from its own properties, and the estimate
+// that follows from the answer is in the table and within 0.0001 K of the one that led to it.
+spec fn has_settled(fluid: Fluid, flow: Flow, last: Round, answer: Answer) -> Bool {
+  identical(last.conditions, flow.conditions(last.properties))
+    and identical(answer.result, flow.transfer(last.properties, answer.result.nusselt))
+    and covers(fluid, flow.next_estimate(answer.result))
+    and (flow.next_estimate(answer.result) - last.properties.temperature).abs() <= 0.0001
+}
+
 pub fn solve(fluid: Fluid, library: Library, problem: Problem) -> Calculation {
+  // The answer's correlation is valid at the final conditions.
+  claim if result.outcome is :solved(answer) {
+    result.rounds.last() is some(last)
+      and validly_gives(library, last.conditions, answer.correlation, answer.result.nusselt)
+  }
+
+  // The table is never extrapolated.
+  claim every round in result.rounds { is_within_rows(fluid, round.properties) }
+
+  // There's an answer only if the temperature has settled.
+  claim if result.outcome is :solved(answer) {
+    result.rounds.last() is some(last)
+      and Flow.of(fluid, problem) is some(flow)
+      and has_settled(fluid, flow, last, answer)
+  }
+
+  // Every rejected correlation is listed with a condition that it failed.
+  claim result.rounds.is_empty() == not covers(fluid, problem.first_estimate())
+  claim if result.rounds.last() is some(last) {
+    lists_rejections(library, last.conditions, result.rejected)
+  }
+
+  // Nobody is told that no correlation is valid when one is, or is given up on early.
+  claim if result.outcome is :no_valid_correlation {
+    result.rounds.last() is some(last)
+      and every _, correlation in library { not validity.is_valid(correlation, last.conditions) }
+  }
+
+  claim if result.outcome is :outside_table(outside) { not covers(fluid, outside.temperature) }
+  claim if result.outcome is :not_settled { result.rounds.size == 100 }
+
   flow = Flow.of(fluid, problem) else {
     outcome = outside_table(fluid, problem.first_estimate())
     return Calculation { outcome, rejected: [], rounds: [] }
