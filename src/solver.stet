@@ -21,7 +21,17 @@ pub data Trial {
   next_temperature: F64,
 }
 
-pub data Answer { correlation: Text, formula: Formula, uncertainty_percent: F64, result: Transfer }
+pub data Answer {
+  correlation: Text,
+  formula: Formula,
+  uncertainty_percent: F64,
+  result: Transfer,
+  alternatives: List<Alternative>,
+}
+
+// What another valid correlation gives at the same final conditions. The difference is that of its
+// heat transfer coefficient from the answer's.
+pub data Alternative { correlation: Text, result: Transfer, difference_percent: F64 }
 
 // The temperature that was needed, and the ends of the fluid's table.
 pub data OutsideTable { temperature: F64, lowest: F64, highest: F64 }
@@ -42,11 +52,35 @@ spec fn has_settled(fluid: Fluid, flow: Flow, last: Round, answer: Answer) -> Bo
     and (flow.next_estimate(answer.result) - last.properties.temperature).abs() <= 0.0001
 }
 
+// Whether the alternatives are all of the other valid correlations, and nothing else.
+spec fn lists_alternatives(
+  library: Library,
+  conditions: Conditions,
+  chosen: Text,
+  listed: [Alternative],
+) -> Bool {
+  (every other in listed {
+    other.correlation != chosen
+      and validly_gives(library, conditions, other.correlation, other.result.nusselt)
+  })
+    and (every name, correlation in library {
+      if name != chosen and validity.is_valid(correlation, conditions) {
+        any other in listed { other.correlation == name }
+      }
+    })
+}
+
 pub fn solve(fluid: Fluid, library: Library, problem: Problem) -> Calculation {
   // The answer's correlation is valid at the final conditions.
   claim if result.outcome is :solved(answer) {
     result.rounds.last() is some(last)
       and validly_gives(library, last.conditions, answer.correlation, answer.result.nusselt)
+  }
+
+  // It's compared with every other valid correlation.
+  claim if result.outcome is :solved(answer) {
+    result.rounds.last() is some(last)
+      and lists_alternatives(library, last.conditions, answer.correlation, answer.alternatives)
   }
 
   // The table is never extrapolated.
@@ -143,6 +177,19 @@ fn outcome_at_rest(
     formula: chosen.nusselt,
     uncertainty_percent: chosen.uncertainty_percent,
     result: flow.transfer(last.properties, trial.nusselt),
+    alternatives: alternatives(library, flow, last, trial),
+  })
+}
+
+fn alternatives(library: Library, flow: Flow, last: Round, chosen: Trial) -> List<Alternative> {
+  claim lists_alternatives(library, last.conditions, chosen.correlation, result)
+
+  others =
+    selection.valid_fits(library, last.conditions).filter(fit => fit.name != chosen.correlation)
+  others.map(fit => Alternative {
+    correlation: fit.name,
+    result: flow.transfer(last.properties, fit.nusselt),
+    difference_percent: (fit.nusselt / chosen.nusselt - 1.0) * 100.0,
   })
 }
 

@@ -30,6 +30,23 @@ test "heated water settles at the mean of its inlet and outlet" {
   expect calculation.rounds[0].properties.temperature == 300.0 and calculation.rounds.size > 2
 }
 
+test "the other valid correlations are compared with the answer" {
+  answer = solve_water(pipe_problem(speed: 1.0, inlet: 300.0, wall: 350.0)).answer()
+  [low, high] = answer.alternatives else panic("two others are valid")
+  expect low.correlation == "dittus-boelter-heating"
+    and low.difference_percent.is_near(-8.9414, 0.001)
+  expect high.correlation == "sieder-tate" and high.difference_percent.is_near(5.1661, 0.001)
+  expect low.result.heat_rate < answer.result.heat_rate < high.result.heat_rate
+}
+
+test "a wall beyond the table rules out only the correlation that needs its viscosity" {
+  calculation = solve_water(pipe_problem(speed: 1.0, inlet: 300.0, wall: 371.0))
+  expect calculation.answer().alternatives.map(other => other.correlation)
+    == ["dittus-boelter-heating"]
+  expect calculation.rejected.last()
+    is some(Rejection { correlation: "sieder-tate", failed: :known_value(_), .. })
+}
+
 test "air keeps its mass flow as it expands" {
   problem = pipe_problem(speed: 10.0, inlet: 300.0, wall: 450.0)
   result = solve(samples.air(), samples.library(), problem).answer().result
