@@ -10,11 +10,13 @@ import server/http
 import server/members
 import server/saved_state
 import ./accounts
+import ./calculations
 import ./catalog
 import ./state { admin_role, database, instructor_role }
 
 fn add_routes(edit router: http.Router<Text>) {
   accounts.add_routes(edit router)
+  calculations.add_routes(edit router)
   catalog.add_routes(edit router)
   router.health("/healthz", () => true)
 }

@@ -141,3 +141,66 @@ test "a correlation that makes no sense is refused, with the reason" with scenar
     }
   })
 }
+
+const heated_water = `{"fluid":"water","geometry":{"shape":"pipe","diameter":0.02,"length":3},"speed":1,"fluid_temperature":300,"wall_temperature":350}`
+
+fn store_examples(instructor: TestClient) {
+  expect instructor.put("/fluids/water", samples.water_json).status() < 300
+  for name in samples.correlation_names() {
+    expect instructor.put("/correlations/{name}", samples.correlation_json(name)).status() < 300
+  }
+}
+
+fn calculate(problem: Str) -> Reply { anonymous().post("/calculations", problem) }
+
+test "a student gets the answer, the working, the comparison and the rejections" with scenarios {
+  with_server(() => {
+    store_examples(log_in("admin"))
+    reply = calculate(heated_water)
+    expect reply.status() == 200 and reply.text_at("outcome.status") == "solved"
+    expect reply.text_at("outcome.correlation") == "gnielinski"
+    expect reply.json_at("outcome.result.outlet_temperature").starts_with("327.543")
+    expect reply.json_at("outcome.alternatives.0.difference_percent").starts_with("-8.941")
+    expect reply.int_at("rounds.0.properties.density") == 997
+    expect reply.json_at("rounds.0.conditions.groups.Re").starts_with("23321.63")
+    expect reply.int_at("rejected.size") == 4
+    expect reply.json_at("rejected.0")
+      == `{"correlation":"dittus-boelter-cooling","failed":{"condition":"direction","needs":"cooling"},"explanation":"It's only for cooling the fluid."}`
+  })
+}
+
+test "a calculation without an answer sends only why, and the working" with scenarios {
+  with_server(() => {
+    admin = log_in("admin")
+    store_examples(admin)
+    expect calculate(heated_water.replace(":300", ":27")).json_at("outcome")
+      == `{"status":"outside_table","temperature":27,"lowest":280,"highest":370}`
+
+    slow = heated_water.replace(`"speed":1`, `"speed":0.053`)
+    cooled = slow.replace(":350", ":290").replace(":300", ":350")
+    expect calculate(cooled).json_at("outcome") == `{"status":"no_valid_correlation"}`
+
+    widened = samples.correlation_json("gnielinski").replace("3000", "2300")
+    expect admin.put("/correlations/gnielinski", widened).status() == 200
+    reply = calculate(cooled)
+    expect reply.status() == 200 and reply.json_at("outcome") == `{"status":"not_settled"}`
+    expect not reply.contains("heat_rate") and not reply.contains("outlet_temperature")
+  })
+}
+
+test "a problem that makes no sense is refused, with the field at fault" with scenarios {
+  with_server(() => {
+    store_examples(log_in("admin"))
+    for (part, replacement, field) in [
+      ("water", "lava", "fluid"),
+      (`"speed":1`, `"speed":0`, "speed"),
+      (`"speed":1`, `"speed":1,"pressure":2`, "pressure"),
+      ("0.02", "-0.02", "diameter"),
+      (":350", ":-5", "wall_temperature"),
+      ("pipe", "sphere", "geometry"),
+    ] {
+      reply = calculate(heated_water.replace(part, replacement))
+      expect reply.status() == 400 and reply.contains(field)
+    }
+  })
+}

@@ -1,0 +1,22 @@
+// The route that students call.
+import error
+import format
+import json { Json }
+import server/http { Anyone, Request }
+import server/verbs { Verbs }
+import ./flow { Problem }
+import ./solver { Calculation }
+import ./state { database, Name }
+
+pub fn add_routes(edit router: http.Router<Text>) { router.read("POST /calculations", calculate) }
+
+data Submission is Json { fluid: Name, problem: format.Flat<Problem> }
+
+// One read covers the whole calculation, so an instructor's edit can't land between its rounds.
+fn calculate(_: Anyone, request: Request, submission: Submission) -> Calculation {
+  database.read(request, state => {
+    fluid = error.check_field("fluid", state.fluids.get(submission.fluid), "isn't a stored fluid")
+    library = Map.of_pairs(state.correlations.all().to_list())
+    solver.solve(fluid, library, submission.problem.value)
+  })
+}
