@@ -1,7 +1,10 @@
 // The expected numbers here were worked out apart from the program.
+import math
+import ./formula
 import ./correlation { Correlation, Range }
-import ./flow { Geometry, Plate }
+import ./flow { Geometry, Pipe, Plate }
 import ./samples { pipe_problem }
+import ./units { Kelvin, Positive }
 
 fn solve_water(problem: Problem) -> Calculation {
   solve(samples.water(), samples.library(), problem)
@@ -113,4 +116,154 @@ test "the table has to reach the final estimate, but not an early one that overs
 
   short = solve(water_from(settled + 0.1), samples.library(), problem)
   expect short.outcome is :outside_table(outside) and outside.temperature < outside.lowest
+}
+
+type Step = Int where 0 <= it <= 100
+
+// The example correlations for a pipe that's 150 diameters long, written from the textbook, from
+// the most certain to the least. It returns those that are valid.
+fn textbook(re: F64, pr: F64, viscosity_ratio: F64?, rise: F64) -> List<(Text, F64)> {
+  var valid = List<(Text, F64)>()
+  if 3e3 <= re <= 5e6 {
+    f = 1.0 / (0.79 * re.ln() - 1.64).powi(2)
+    nusselt =
+      f / 8.0 * (re - 1e3) * pr / (1.0 + 12.7 * (f / 8.0).sqrt() * (pr.cbrt().powi(2) - 1.0))
+    valid.push(("gnielinski", nusselt))
+  }
+
+  graetz = re * pr / 150.0
+  if re <= 2300.0 {
+    valid.push(("hausen", 3.66 + 0.0668 * graetz / (1.0 + 0.04 * graetz.cbrt().powi(2))))
+  }
+
+  if re >= 1e4 {
+    if viscosity_ratio is some(ratio) {
+      valid.push(("sieder-tate", 0.027 * re.pow(0.8) * pr.cbrt() * ratio.pow(0.14)))
+    }
+
+    if rise < 0.0 {
+      valid.push(("dittus-boelter-cooling", 0.023 * re.pow(0.8) * pr.pow(0.3)))
+    }
+
+    if rise > 0.0 {
+      valid.push(("dittus-boelter-heating", 0.023 * re.pow(0.8) * pr.pow(0.4)))
+    }
+  }
+
+  valid
+}
+
+fn look_up(rows: [Properties], temperature: F64, column: fn(Properties) -> F64) -> F64? {
+  for i in 1..rows.size {
+    (a, b) = (rows[i - 1], rows[i])
+    if a.temperature <= temperature <= b.temperature {
+      slope = (column(b) - column(a)) / (b.temperature - a.temperature)
+      return column(a) + slope * (temperature - a.temperature)
+    }
+  }
+
+  none
+}
+
+// This starts from the answer's outlet temperature, as a marker would, and uses none of the
+// working.
+test "an answer checks out by hand" (speed_step: Step, inlet_step: Step, wall_step: Step) {
+  speed = 0.01 * F64(10).pow(F64(speed_step) / 37.0)
+  (inlet, wall) = (280.0 + 0.9 * F64(inlet_step), 270.0 + 1.1 * F64(wall_step))
+  outcome = solve_water(pipe_problem(speed, inlet, wall)).outcome
+  if speed > 0.25 and 280.0 <= wall <= 370.0 { expect outcome is :solved(_) }
+  :solved(answer) = outcome else return
+
+  outlet = answer.result.outlet_temperature else panic("a pipe has an outlet")
+  (rows, mean) = (samples.water().rows, (inlet + outlet) / 2.0)
+  viscosity = look_up(rows, mean, row => row.viscosity) else panic("extrapolated")
+  conductivity = look_up(rows, mean, row => row.conductivity) else panic("extrapolated")
+  specific_heat = look_up(rows, mean, row => row.specific_heat) else panic("extrapolated")
+  density = look_up(rows, inlet, row => row.density) else panic("extrapolated")
+  valid = textbook(
+    density * speed * 0.02 / viscosity,
+    viscosity * specific_heat / conductivity,
+    look_up(rows, wall, row => row.viscosity).map(at_wall => viscosity / at_wall),
+    wall - inlet,
+  )
+
+  (name, nusselt) = valid.first() else panic("no correlation is valid")
+  expect answer.correlation == name and (answer.result.nusselt / nusselt).is_near(1.0, 1e-5)
+  expect answer.alternatives.size == valid.size - 1
+  for other in answer.alternatives {
+    (_, expected) = valid.first_where(pair => pair.0 == other.correlation) else panic("not valid")
+    expect other.difference_percent.is_near((expected - nusselt) / nusselt * 100.0, 0.001)
+  }
+
+  // The heat that the fluid gains is the heat that crosses the wall.
+  gained = density * speed * math.pi * 0.0001 * specific_heat * (outlet - inlet)
+  expect answer.result.heat_rate.is_near(gained, 1e-5 * gained.abs() + 1e-6)
+  if (wall - inlet).abs() > 0.01 {
+    log_mean = (outlet - inlet) / ((wall - inlet) / (wall - outlet)).ln()
+    crossed = nusselt * conductivity / 0.02 * math.pi * 0.02 * 3.0 * log_mean
+    expect (crossed / gained).is_near(1.0, 1e-5)
+  }
+}
+
+type Extreme = least | one | most
+
+fn Extreme.value(self) -> Positive {
+  match self {
+    :least => 1e-9
+    :one => 1.0
+    :most => 1e9
+  }
+}
+
+fn extreme_row(temperature: Kelvin, values: [Extreme; 4]) -> Properties {
+  Properties {
+    temperature,
+    density: values[0].value(),
+    viscosity: values[1].value(),
+    conductivity: values[2].value(),
+    specific_heat: values[3].value(),
+  }
+}
+
+test "the most extreme inputs give finite numbers, and heat never runs uphill" (
+  cold: [Extreme; 4],
+  hot: [Extreme; 4],
+  sizes: [Extreme; 3],
+  is_pipe: Bool,
+  is_heated: Bool,
+) {
+  fluid = Fluid { rows: [extreme_row(1.0, cold), extreme_row(100_000.0, hot)] }
+  (across, length, speed) = (sizes[0].value(), sizes[1].value(), sizes[2].value())
+  geometry: Geometry = if is_pipe {
+    :pipe(Pipe { diameter: across, length })
+  } else {
+    :plate(Plate { length, width: across })
+  }
+
+  (fluid_temperature, wall_temperature) = if is_heated {
+    (1.0, 100_000.0)
+  } else {
+    (100_000.0, 1.0)
+  }
+
+  library = Map.of(
+    ["1e-9", "1e12"],
+    source => (
+      Text(source),
+      Correlation {
+        shape: if is_pipe { :pipe } else { :plate },
+        nusselt: formula.parse(source) else panic("it parses"),
+        ranges: [Range { group: :reynolds, min: 0.0 }],
+        uncertainty_percent: if (source == "1e12") == is_heated { 1.0 } else { 2.0 },
+      },
+    ),
+  )
+
+  calculation =
+    solve(fluid, library, Problem { geometry, speed, fluid_temperature, wall_temperature })
+  expect json.decode<Calculation>(json.encode(calculation)) == calculation
+  if calculation.outcome is :solved(answer) {
+    expect (answer.result.heat_rate > 0.0) == is_heated
+    if answer.result.outlet_temperature is some(outlet) { expect 1.0 <= outlet <= 100_000.0 }
+  }
 }
