@@ -1,8 +1,12 @@
 // These tests run the real server on a simulated network, disk and clock.
 import json
+import tasks
+import server/access_test { Customer }
+import server/request_search
 import server/scenarios { Reply, TestClient, anonymous, as_user, kill, start }
 import ./fluid { Fluid }
 import ./samples
+import ./solver { Calculation }
 
 fn with_server(scenario: fn()) {
   scenarios.run(main, settings: ["ADMIN_NAME=admin", "ADMIN_PASSWORD=admin password"], scenario)
@@ -203,4 +207,73 @@ test "a problem that makes no sense is refused, with the field at fault" with sc
       expect reply.status() == 400 and reply.contains(field)
     }
   })
+}
+
+// A correlation that gives this Nusselt number for any pipe.
+fn constant_correlation(nusselt: Int) -> Text {
+  `{"shape":"pipe","nusselt":"NU","ranges":[{"group":"Re","min":0}],"uncertainty_percent":5}`.replace(
+    "NU",
+    "{nusselt}",
+  )
+}
+
+test "when instructors save at once, one creates, and a student sees a single version"
+    with scenarios {
+  with_server(() => {
+    admin = log_in("admin")
+    expect admin.put("/fluids/water", samples.water_json).status() == 201
+    replies = simulate(only: [], () => tasks.map_index(3, i => {
+      if i < 2 {
+        admin.put("/correlations/c", constant_correlation(100 + i))
+      } else {
+        calculate(heated_water)
+      }
+    }))
+
+    expect [replies[0].status(), replies[1].status()].sorted() == [200, 201]
+    last_saved = replies[if replies[0].status() == 200 { 0 } else { 1 }]
+    expect anonymous().get("/correlations/c").body == last_saved.body
+
+    calculation = json.decode<Calculation>(replies[2].body)
+    if calculation.outcome is :solved(answer) {
+      expect calculation.rounds.all(round => round.trial?.nusselt == answer.result.nusselt)
+    } else {
+      expect calculation.outcome is :no_valid_correlation and calculation.rejected.is_empty()
+    }
+  })
+}
+
+// This runs many times, with a crash, a power loss, a full disk or a failed sync at each write.
+test "whatever fails, what was acknowledged is kept" with scenarios {
+  with_server(() => {
+    admin = log_in("admin")
+    saves = [
+      ("/fluids/water", Text(samples.water_json)),
+      ("/correlations/c", constant_correlation(100)),
+    ]
+    replies = simulate(() => tasks.map(saves, ((path, body)) => admin.put(path, body)))
+    for i, (path, _) in saves {
+      if replies[i].end is :status(201) { expect anonymous().get(path).body == replies[i].body }
+    }
+  })
+}
+
+fn set_up_course(name: Str) -> Customer {
+  admin = log_in("admin")
+  _ = add_instructor(admin, name)
+  (instructor, spare) = (log_in(name), log_in(name))
+  store_examples(instructor)
+  _ = instructor.post("/calculations", heated_water)
+  Customer {
+    people: [instructor],
+    staff: [admin],
+    staff_only: ["/instructors/*"],
+    leavers: [(spare, spare.new_request("POST", "/logout", ""))],
+  }
+}
+
+// This sends thousands of generated requests, and fails if one breaks a rule in state.stet, causes
+// a panic or gets a 500.
+test "no sequence of requests breaks a rule" (seed: request_search.Seed) with scenarios {
+  request_search.run(with_server, seed, set_up_course)
 }
