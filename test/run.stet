@@ -1,0 +1,101 @@
+// Runs the largest library that the limits allow through the built server, on a real disk.
+//
+// It starts in an empty folder, with the program's path in PROGRAM and its address in URL.
+import exec
+import json { Json }
+import settings
+import unix
+import web
+
+data Session is Json { token: Text }
+data Names is Json { names: List<Text> }
+data Outcome is Json { status: Text, alternatives: List<json.RawJson> = [] }
+data Calculation is Json { outcome: Outcome, rounds: List<json.RawJson> }
+
+// Starts the server, and waits until it says that it's ready.
+fn start() -> exec.Child {
+  program = settings.program("PROGRAM") else panic("PROGRAM isn't set")
+  options = exec.Start {
+    output: :pipe,
+    error: :inherit,
+    env: [
+      exec.Variable { name: "ADMIN_NAME", value: "admin" },
+      exec.Variable { name: "ADMIN_PASSWORD", value: "a long password" },
+    ],
+    overrides: exec.any_environment(),
+  }
+
+  :started(server) = exec.start(program, options) else panic("the server didn't start")
+  if Exec.stream(server, :output)?.next() is none { panic("the server didn't start") }
+  server
+}
+
+// Something like water, in 1,000 rows.
+fn longest_table() -> Text {
+  rows = List.filled_by(
+    1_000,
+    i => json.object()
+      .put("temperature", 280.0 + F64(i) / 11.0)
+      .put("density", 1000.0 - F64(i) / 27.0)
+      .put("viscosity", 0.0014 / (1.0 + F64(i) / 270.0))
+      .put("conductivity", 0.58 + F64(i) / 9_999.0)
+      .put("specific_heat", 4180.0 + F64(i) / 33.0)
+      .finish(),
+  )
+  `{"rows":[` + rows.join(",") + "]}"
+}
+
+// Its Nusselt number jumps at Re = 45000, so a flow near there never settles. A tower of powers
+// fills the rest of its 500 bytes.
+fn costliest_correlation() -> Text {
+  nusselt = "2+1000*(1+tanh(Re-45000))+0*Pr" + "^.9".repeat(156)
+  ranges = List.filled(20, Text(`{"group":"Re","min":1}`)).join(",")
+  `{"shape":"pipe","uncertainty_percent":5,"nusselt":"` + nusselt + `","ranges":[` + ranges + "]}"
+}
+
+fn calculate(api: web.Client, speed: Int) -> Calculation {
+  problem = json.object()
+    .put("fluid", "water")
+    .object("geometry", json.object().put("shape", "pipe").put("diameter", 0.02).put("length", 3))
+    .put("speed", speed)
+    .put("fluid_temperature", 350)
+    .put("wall_temperature", 290)
+  api.post_json<Calculation>("/calculations", problem.finish())
+}
+
+fn put(api: web.Client, path: Url, body: Str) {
+  _ = api.request(path, web.Request {
+    method: "PUT",
+    body: :bytes("application/json", copy body.bytes),
+  })
+}
+
+fn main() {
+  url = settings.url("URL") else panic("URL isn't set")
+  student = web.Client { site: web.site(url) }
+  var admin = web.Client { site: web.site(url) }, server = start()
+  token = admin.post_json<Session>("/login", `{"name":"admin","password":"a long password"}`).token
+  admin.auth = web.bearer_from_secret(copy token, url)
+  put(admin, "/fluids/water", longest_table())
+  for number in 0..200 {
+    put(admin, "/correlations/{number}", costliest_correlation())
+  }
+
+  _ = exec.stop(server, :kill, 0s)
+  server = start()
+  if student.get_json<Names>("/correlations").names.size != 200 { panic("a correlation is lost") }
+
+  solved = calculate(student, speed: 5).outcome
+  if solved.status != "solved" or solved.alternatives.size != 199 { panic("it wasn't solved") }
+
+  unsettled = calculate(student, speed: 1)
+  if unsettled.outcome.status != "not_settled" or unsettled.rounds.size != 100 {
+    panic("it didn't take every round")
+  }
+
+  // On Windows, :term is a kill.
+  stopped = exec.stop(server, :term, 10s)
+  if stopped is not :exited(0) and Process.system() is not :windows {
+    panic("the server didn't stop cleanly")
+  }
+}
