@@ -13,3 +13,16 @@
 3. If the temperature didn't settle, I get no answer.
 4. Every rejected formula is listed with a condition that it really failed, and no valid formula is rejected.
 5. Only instructors change the tables and correlations, and what they saved isn't lost.
+
+## Other rules
+- A range includes its ends.
+- Properties are interpolated linearly. Only the estimate has to be in the table, and a pipe's inlet, whose density sets the mass flow. A wall outside the table rules out just the correlations that need `mu_over_mu_wall`.
+- In a round where no correlation is valid, the one whose ranges are missed by the least stands in, marked `is_valid: false`. It never gives an answer.
+- An estimate that overshoots the table is moved back to its edge. If it still points outside from there, there's no answer.
+- The estimate starts at a pipe's inlet, and follows one path. Near a change of regime, another correlation might be self-consistent at some other temperature, and that isn't searched for.
+- Alternatives are evaluated at the answer's final conditions, and aren't iterated by themselves.
+- A correlation is rejected if any step of its formula isn't finite, or its Nusselt number is outside 1e-9 to 1e12.
+- If the wall and the fluid are equally warm, no heat flows, and a correlation that's only for heating or cooling is rejected.
+- A plate transfers heat on one side. Boiling, freezing and natural convection aren't detected.
+- Instructors share one library: any of them may replace or delete anything, the last save wins, and their work stays when they're removed. An admin is an instructor too, and can't be removed.
+- Limits: 1,000 fluids of 2 to 1,000 rows, and 200 correlations, each with 1 to 20 ranges and a formula of up to 500 bytes. Temperatures are 1 to 100,000 K, and sizes, speeds and properties 1e-9 to 1e9. A name is 1 to 64 lower-case letters, digits and hyphens, and a path with any other name gets 404.
