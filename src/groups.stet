@@ -11,7 +11,12 @@ pub table Group   | symbol: Str       | is_for_pipes_only: Bool {
 }
 
 pub Group is Json {
-  fn written_as(self) -> Text { @symbol }
+  reynolds as "Re"
+  prandtl as "Pr"
+  peclet as "Pe"
+  graetz as "Gz"
+  length_ratio as "L_over_D"
+  viscosity_ratio as "mu_over_mu_wall"
 }
 
 // The value of each group. A plate has only the first three, and the viscosity ratio is also
@@ -45,7 +50,7 @@ pub fn Groups.get(self, group: Group) -> F64? {
   }
 }
 
-test "a group's value is written under the symbol that formulas use" {
+test "a group and its value are written under the symbol that formulas use" {
   groups = Groups {
     reynolds: 1.0,
     prandtl: 2.0,
@@ -57,4 +62,5 @@ test "a group's value is written under the symbol that formulas use" {
 
   group = each(Group.all)
   expect json.parse(json.encode(groups)).at(group.symbol).float() == groups.get(group)
+  expect json.encode(group) == json.quote(group.symbol)
 }

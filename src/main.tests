@@ -134,6 +134,7 @@ test "a correlation that makes no sense is refused, with the reason" with scenar
       ("Re^0.5", "2 Re", "parentheses"),
       ("Re^0.5", "Gz", "for a plate"),
       ("Pr", "L_over_D", "for a plate"),
+      ("Pr", "pr", "mu_over_mu_wall"),
       (`"min":2`, `"min":2,"max":1`, "min above its max"),
       (`,"min":2`, "", "needs a min or a max"),
       (`"min":2`, `"minimum":2`, "minimum"),
