@@ -2,7 +2,7 @@
 import json { Json }
 import math { pi }
 import ./correlation { Direction }
-import ./fluid { Fluid, Properties, covers }
+import ./fluid { Fluid, Properties, covers, is_within_rows }
 import ./groups { Groups }
 import ./units { Kelvin, Positive }
 import ./validity { Conditions, Nusselt }
@@ -53,11 +53,55 @@ pub type Flow {
   wall_viscosity: F64?,
 }
 
+// Whether the conditions have the problem's shape, and say what its wall does to its fluid.
+pub spec fn has_kind_of(problem: Problem, conditions: Conditions) -> Bool {
+  (conditions.shape is :pipe) == (problem.geometry is :pipe(_))
+    and (conditions.shape is :plate) == (problem.geometry is :plate(_))
+    and (conditions.direction == :heating) == (problem.fluid_temperature < problem.wall_temperature)
+    and (conditions.direction == :cooling) == (problem.wall_temperature < problem.fluid_temperature)
+}
+
+// Whether the groups are the problem's, at these properties. The density and the wall's viscosity
+// are read at other temperatures, and have to come from within the table too.
+pub spec fn has_groups_of(fluid: Fluid, problem: Problem, at: Properties, groups: Groups) -> Bool {
+  opaque
+  Problem { geometry, speed, fluid_temperature, wall_temperature } = problem
+  identical(groups.prandtl, at.viscosity * at.specific_heat / at.conductivity)
+    and identical(groups.peclet, groups.reynolds * groups.prandtl)
+    and match geometry {
+      :pipe(pipe) => fluid.properties_at(fluid_temperature) is some(inlet)
+        and is_within_rows(fluid, inlet)
+        and identical(groups.reynolds, inlet.density * speed * pipe.diameter / at.viscosity)
+        and identical(groups.length_ratio, some(pipe.length / pipe.diameter))
+        and identical(groups.graetz, some(groups.peclet / (pipe.length / pipe.diameter)))
+        and match fluid.properties_at(wall_temperature) {
+          some(wall) => is_within_rows(fluid, wall)
+            and identical(groups.viscosity_ratio, some(at.viscosity / wall.viscosity))
+          none => groups.viscosity_ratio is none
+        }
+      :plate(plate) => fluid.properties_at((fluid_temperature + wall_temperature) / 2.0)
+          is some(film)
+        and is_within_rows(fluid, film)
+        and identical(groups.reynolds, film.density * speed * plate.length / at.viscosity)
+        and groups.length_ratio is none
+        and groups.graetz is none
+        and groups.viscosity_ratio is none
+    }
+}
+
 // Returns none if the first estimate is outside the fluid's table.
 pub fn Flow.of(fluid: Fluid, problem: Problem) -> Flow? {
   claim (result is not none) == covers(fluid, problem.first_estimate())
   claim if result is some(flow) {
     (flow.wall_viscosity is not none) == covers(fluid, problem.wall_temperature)
+  }
+
+  // At any estimate, the flow's conditions are the problem's.
+  claim if result is some(flow) {
+    every at: Properties {
+      has_kind_of(problem, flow.conditions(at))
+        and has_groups_of(fluid, problem, at, flow.conditions(at).groups)
+    }
   }
 
   start = try fluid.properties_at(problem.first_estimate())

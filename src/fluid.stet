@@ -43,6 +43,8 @@ pub spec fn is_within_rows(fluid: Fluid, found: Properties) -> Bool {
 
 // Interpolates linearly between the two nearest rows. Returns none outside the table.
 pub fn Fluid.properties_at(self, temperature: F64) -> Properties? {
+  claim never panics
+  claim terminates
   claim (result is not none) == covers(self, temperature)
   claim if result is some(found) {
     found.temperature == temperature and is_within_rows(self, found)
@@ -52,6 +54,11 @@ pub fn Fluid.properties_at(self, temperature: F64) -> Properties? {
   index = max(@rows.partition_point(row => row.temperature < temperature), 1)
   (below, above) = (@rows[index - 1], @rows[index])
   fraction = (temperature - below.temperature) / (above.temperature - below.temperature)
+  prove below.temperature < above.temperature
+  prove below.temperature <= temperature <= above.temperature
+  prove above.temperature - below.temperature > 0.0
+  prove 0.0 <= temperature - below.temperature <= above.temperature - below.temperature
+  prove 0.0 <= fraction <= 1.0
   Properties {
     temperature,
     density: blend(below.density, above.density, fraction),
@@ -62,6 +69,8 @@ pub fn Fluid.properties_at(self, temperature: F64) -> Properties? {
 }
 
 fn blend(a: Positive, b: Positive, fraction: F64) -> Positive {
+  require 0.0 <= fraction <= 1.0
+
   claim is_between(result, a, b)
 
   // This form gives a row's own value exactly. The clamp only undoes rounding, which could put the

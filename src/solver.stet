@@ -1,6 +1,6 @@
 // Repeats a calculation until the temperature at which properties are read settles.
 import json { Json }
-import ./flow { Flow, Problem, Transfer }
+import ./flow { Flow, Problem, Transfer, has_groups_of, has_kind_of }
 import ./fluid { Fluid, Properties, covers, is_within_rows }
 import ./formula { Formula }
 import ./selection { Fit, Library, Rejection, lists_rejections, validly_gives }
@@ -86,6 +86,12 @@ pub fn solve(fluid: Fluid, library: Library, problem: Problem) -> Calculation {
   // The table is never extrapolated.
   claim every round in result.rounds { is_within_rows(fluid, round.properties) }
 
+  // Correlations are judged by the student's own problem.
+  claim every round in result.rounds { has_kind_of(problem, round.conditions) }
+  claim every round in result.rounds {
+    has_groups_of(fluid, problem, round.properties, round.conditions.groups)
+  }
+
   // There's an answer only if the temperature has settled.
   claim if result.outcome is :solved(answer) {
     result.rounds.last() is some(last)
@@ -115,6 +121,10 @@ pub fn solve(fluid: Fluid, library: Library, problem: Problem) -> Calculation {
 
   var estimate = problem.first_estimate(), rounds = List<Round>()
   loop {
+    invariant every round in rounds {
+      has_groups_of(fluid, problem, round.properties, round.conditions.groups)
+    }
+
     properties = fluid.properties_at(estimate) else panic("every estimate is within the table")
     round = work_round(library, flow, properties)
     rounds.push(round)
@@ -136,6 +146,12 @@ pub fn solve(fluid: Fluid, library: Library, problem: Problem) -> Calculation {
 // An early estimate may fall where no correlation is valid, though one is valid at the end, so the
 // nearest stands in until then.
 fn work_round(library: Library, flow: Flow, properties: Properties) -> Round {
+  claim identical(result.properties, properties)
+  claim identical(result.conditions, flow.conditions(properties))
+  claim if result.trial is some(trial) {
+    identical(trial.next_temperature, flow.next_estimate(flow.transfer(properties, trial.nusselt)))
+  }
+
   conditions = flow.conditions(properties)
   best = selection.best_valid(library, conditions)
   is_valid = best is not none
