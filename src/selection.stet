@@ -71,12 +71,26 @@ pub fn rejections(library: Library, conditions: Conditions) -> List<Rejection> {
   rejected
 }
 
+pub spec fn none_is_valid(library: Library, conditions: Conditions) -> Bool {
+  every _, correlation in library { not validity.is_valid(correlation, conditions) }
+}
+
+// Whether no valid correlation is less uncertain than this one, or ties with it and has an earlier
+// name.
+pub spec fn is_preferred(library: Library, conditions: Conditions, name: Text) -> Bool {
+  library.get(name) is some(chosen) and every other_name, other in library {
+    if validity.is_valid(other, conditions) {
+      chosen.uncertainty_percent < other.uncertainty_percent
+        or chosen.uncertainty_percent == other.uncertainty_percent and name <= other_name
+    }
+  }
+}
+
 // The valid correlation with the smallest stated uncertainty, and on a tie the first by name.
 pub fn best_valid(library: Library, conditions: Conditions) -> Fit? {
   claim if result is some(fit) { validly_gives(library, conditions, fit.name, fit.nusselt) }
-  claim if result is none {
-    every _, correlation in library { not validity.is_valid(correlation, conditions) }
-  }
+  claim if result is some(fit) { is_preferred(library, conditions, fit.name) }
+  claim if result is none { none_is_valid(library, conditions) }
 
   valid_fits(library, conditions)
     .min_by(fit => (library[fit.name].uncertainty_percent, fit.name[..]))

@@ -3,7 +3,9 @@ import json { Json }
 import ./flow { Flow, Problem, Transfer, has_groups_of, has_kind_of }
 import ./fluid { Fluid, Properties, covers, is_within_rows }
 import ./formula { Formula }
-import ./selection { Fit, Library, Rejection, lists_rejections, validly_gives }
+import ./selection {
+  Fit, Library, Rejection, is_preferred, lists_rejections, none_is_valid, validly_gives,
+}
 import ./validity { Conditions, Nusselt }
 
 const tolerance = 0.0001  // kelvin
@@ -52,6 +54,20 @@ spec fn has_settled(fluid: Fluid, flow: Flow, last: Round, answer: Answer) -> Bo
     and (flow.next_estimate(answer.result) - last.properties.temperature).abs() <= 0.0001
 }
 
+// Whether the answer shows the formula and the uncertainty of the correlation that it names.
+spec fn quotes_its_correlation(library: Library, answer: Answer) -> Bool {
+  library.get(answer.correlation) is some(chosen)
+    and identical(answer.formula, chosen.nusselt)
+    and answer.uncertainty_percent == chosen.uncertainty_percent
+}
+
+// Whether the alternative's result is worked out at the same properties as the answer's, and its
+// difference is a percentage of the answer's. The coefficients have the Nusselt numbers' ratio.
+spec fn is_compared(flow: Flow, last: Round, chosen: F64, other: Alternative) -> Bool {
+  identical(other.result, flow.transfer(last.properties, other.result.nusselt))
+    and identical(other.difference_percent, (other.result.nusselt / chosen - 1.0) * 100.0)
+}
+
 // Whether the alternatives are all of the other valid correlations, and nothing else.
 spec fn lists_alternatives(
   library: Library,
@@ -77,10 +93,21 @@ pub fn solve(fluid: Fluid, library: Library, problem: Problem) -> Calculation {
       and validly_gives(library, last.conditions, answer.correlation, answer.result.nusselt)
   }
 
+  // It's the least uncertain of those that are, and is shown as it was stored.
+  claim if result.outcome is :solved(answer) {
+    result.rounds.last() is some(last)
+      and is_preferred(library, last.conditions, answer.correlation)
+      and quotes_its_correlation(library, answer)
+  }
+
   // It's compared with every other valid correlation.
   claim if result.outcome is :solved(answer) {
     result.rounds.last() is some(last)
       and lists_alternatives(library, last.conditions, answer.correlation, answer.alternatives)
+      and Flow.of(fluid, problem) is some(flow)
+      and every other in answer.alternatives {
+        is_compared(flow, last, answer.result.nusselt, other)
+      }
   }
 
   // The table is never extrapolated.
@@ -107,8 +134,7 @@ pub fn solve(fluid: Fluid, library: Library, problem: Problem) -> Calculation {
 
   // Nobody is told that no correlation is valid when one is, or is given up on early.
   claim if result.outcome is :no_valid_correlation {
-    result.rounds.last() is some(last)
-      and every _, correlation in library { not validity.is_valid(correlation, last.conditions) }
+    result.rounds.last() is some(last) and none_is_valid(library, last.conditions)
   }
 
   claim if result.outcome is :outside_table(outside) { not covers(fluid, outside.temperature) }
@@ -150,6 +176,10 @@ fn work_round(library: Library, flow: Flow, properties: Properties) -> Round {
   claim identical(result.conditions, flow.conditions(properties))
   claim if result.trial is some(trial) {
     identical(trial.next_temperature, flow.next_estimate(flow.transfer(properties, trial.nusselt)))
+  }
+
+  claim if result.trial is some(trial) and trial.is_valid {
+    is_preferred(library, result.conditions, trial.correlation)
   }
 
   conditions = flow.conditions(properties)
@@ -199,6 +229,7 @@ fn outcome_at_rest(
 
 fn alternatives(library: Library, flow: Flow, last: Round, chosen: Trial) -> List<Alternative> {
   claim lists_alternatives(library, last.conditions, chosen.correlation, result)
+  claim every other in result { is_compared(flow, last, chosen.nusselt, other) }
 
   others =
     selection.valid_fits(library, last.conditions).filter(fit => fit.name != chosen.correlation)
