@@ -142,6 +142,13 @@ pub data Transfer is Json {
 }
 
 pub fn Flow.transfer(self, properties: Properties, nusselt: Nusselt) -> Transfer {
+  claim result.nusselt == nusselt
+  claim (result.outlet_temperature is not none) == (@problem.geometry is :pipe(_))
+  claim match @problem.geometry {
+    :pipe(pipe) => result.coefficient == nusselt * properties.conductivity / pipe.diameter
+    :plate(plate) => result.coefficient == nusselt * properties.conductivity / plate.length
+  }
+
   coefficient = nusselt * properties.conductivity / @problem.geometry.scale()
   difference = @problem.wall_temperature - @problem.fluid_temperature
   match @problem.geometry {

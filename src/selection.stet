@@ -96,8 +96,25 @@ pub fn best_valid(library: Library, conditions: Conditions) -> Fit? {
     .min_by(fit => (library[fit.name].uncertainty_percent, fit.name[..]))
 }
 
+// Whether the correlation of this name may stand in, and gives this Nusselt number.
+pub spec fn stretches_to(
+  library: Library,
+  conditions: Conditions,
+  name: Text,
+  nusselt: F64,
+) -> Bool {
+  library.get(name) is some(correlation)
+    and validity.can_stretch(correlation, conditions)
+    and correlation.nusselt.value(conditions.groups) == nusselt
+}
+
 // The correlation whose ranges are missed by the least, among those that nothing else rules out.
 pub fn nearest_miss(library: Library, conditions: Conditions) -> Fit? {
+  claim if result is some(fit) { stretches_to(library, conditions, fit.name, fit.nusselt) }
+  claim if result is none {
+    every _, correlation in library { not validity.can_stretch(correlation, conditions) }
+  }
+
   misses = library.filter_map((name, correlation) => {
     (distance, nusselt) = try validity.stretch(correlation, conditions)
     (distance, Fit { name, nusselt })

@@ -4,7 +4,8 @@ import ./flow { Flow, Problem, Transfer, has_groups_of, has_kind_of }
 import ./fluid { Fluid, Properties, covers, is_within_rows }
 import ./formula { Formula }
 import ./selection {
-  Fit, Library, Rejection, is_preferred, lists_rejections, none_is_valid, validly_gives,
+  Fit, Library, Rejection, is_preferred, lists_rejections, none_is_valid, stretches_to,
+  validly_gives,
 }
 import ./validity { Conditions, Nusselt }
 
@@ -52,6 +53,27 @@ spec fn has_settled(fluid: Fluid, flow: Flow, last: Round, answer: Answer) -> Bo
     and identical(answer.result, flow.transfer(last.properties, answer.result.nusselt))
     and covers(fluid, flow.next_estimate(answer.result))
     and (flow.next_estimate(answer.result) - last.properties.temperature).abs() <= 0.0001
+}
+
+// Whether the round tries the preferred valid correlation. Only if none is valid may it try a
+// stand-in, which is marked as one, or nothing.
+spec fn tries_the_best(library: Library, round: Round) -> Bool {
+  match round.trial {
+    some(trial) if trial.is_valid => validly_gives(
+      library, round.conditions, trial.correlation, trial.nusselt,
+    ) and is_preferred(library, round.conditions, trial.correlation)
+    some(trial) => none_is_valid(library, round.conditions)
+      and stretches_to(library, round.conditions, trial.correlation, trial.nusselt)
+    none => none_is_valid(library, round.conditions)
+  }
+}
+
+// Whether the trial's other numbers follow from its Nusselt number and its own round's properties.
+spec fn is_worked_out(flow: Flow, round: Round) -> Bool {
+  trial = round.trial else return true
+  transfer = flow.transfer(round.properties, trial.nusselt)
+  identical(trial.coefficient, transfer.coefficient)
+    and identical(trial.next_temperature, flow.next_estimate(transfer))
 }
 
 // Whether the answer shows the formula and the uncertainty of the correlation that it names.
@@ -119,6 +141,20 @@ pub fn solve(fluid: Fluid, library: Library, problem: Problem) -> Calculation {
     has_groups_of(fluid, problem, round.properties, round.conditions.groups)
   }
 
+  // Each line of the working is right, and the last one is the answer's.
+  claim every round in result.rounds { tries_the_best(library, round) }
+  claim if Flow.of(fluid, problem) is some(flow) {
+    every round in result.rounds { is_worked_out(flow, round) }
+  }
+
+  claim if result.outcome is :solved(answer) {
+    result.rounds.last()?.trial is some(trial)
+      and trial.is_valid
+      and trial.correlation == answer.correlation
+      and trial.nusselt == answer.result.nusselt
+      and trial.coefficient == answer.result.coefficient
+  }
+
   // There's an answer only if the temperature has settled.
   claim if result.outcome is :solved(answer) {
     result.rounds.last() is some(last)
@@ -174,13 +210,7 @@ pub fn solve(fluid: Fluid, library: Library, problem: Problem) -> Calculation {
 fn work_round(library: Library, flow: Flow, properties: Properties) -> Round {
   claim identical(result.properties, properties)
   claim identical(result.conditions, flow.conditions(properties))
-  claim if result.trial is some(trial) {
-    identical(trial.next_temperature, flow.next_estimate(flow.transfer(properties, trial.nusselt)))
-  }
-
-  claim if result.trial is some(trial) and trial.is_valid {
-    is_preferred(library, result.conditions, trial.correlation)
-  }
+  claim tries_the_best(library, result) and is_worked_out(flow, result)
 
   conditions = flow.conditions(properties)
   best = selection.best_valid(library, conditions)

@@ -78,9 +78,20 @@ pub fn judge(correlation: Correlation, conditions: Conditions) -> Verdict {
   )
 }
 
+// Whether nothing but the bounds of its ranges could rule the correlation out.
+pub spec fn can_stretch(correlation: Correlation, conditions: Conditions) -> Bool {
+  correlation.shape == conditions.shape
+    and (correlation.only_when is none or correlation.only_when == conditions.direction)
+    and (every range in correlation.ranges { conditions.groups.get(range.group) is not none })
+    and has_usable_result(correlation, conditions)
+}
+
 // Uses a correlation whatever its ranges say. Returns how far outside them the flow is, and the
 // Nusselt number, or none if something besides a range rules the correlation out.
 pub fn stretch(correlation: Correlation, conditions: Conditions) -> (F64, Nusselt)? {
+  claim (result is not none) == can_stretch(correlation, conditions)
+  claim if result is some((_, nusselt)) { correlation.nusselt.value(conditions.groups) == nusselt }
+
   if wrong_kind(correlation, conditions) is not none { return none }
   var distance = 0.0
   for range in correlation.ranges {
