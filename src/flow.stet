@@ -26,6 +26,9 @@ pub data Problem is Json {
 // The temperature at which properties are first read. For a plate that's the film temperature,
 // which is already final.
 pub fn Problem.first_estimate(self) -> F64 {
+  claim if @geometry is :pipe(_) { result == @fluid_temperature }
+  claim if @geometry is :plate(_) { result == (@fluid_temperature + @wall_temperature) / 2.0 }
+
   match @geometry {
     :pipe(_) => @fluid_temperature
     :plate(_) => (@fluid_temperature + @wall_temperature) / 2.0

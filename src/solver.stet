@@ -55,6 +55,10 @@ spec fn has_settled(fluid: Fluid, flow: Flow, last: Round, answer: Answer) -> Bo
     and (flow.next_estimate(answer.result) - last.properties.temperature).abs() <= 0.0001
 }
 
+spec fn is_read_from(fluid: Fluid, properties: Properties) -> Bool {
+  identical(fluid.properties_at(properties.temperature), some(properties))
+}
+
 // Whether the round tries the preferred valid correlation. Only if none is valid may it try a
 // stand-in, which is marked as one, or nothing.
 spec fn tries_the_best(library: Library, round: Round) -> Bool {
@@ -74,6 +78,44 @@ spec fn is_worked_out(flow: Flow, round: Round) -> Bool {
   transfer = flow.transfer(round.properties, trial.nusselt)
   identical(trial.coefficient, transfer.coefficient)
     and identical(trial.next_temperature, flow.next_estimate(transfer))
+}
+
+// The trial's estimate, or the table's edge if the estimate is beyond that.
+spec fn next_start(fluid: Fluid, trial: Trial) -> F64 {
+  (lowest, highest) = (fluid.rows[0].temperature, fluid.rows[fluid.rows.size - 1].temperature)
+  if trial.next_temperature < lowest { return lowest }
+  if trial.next_temperature > highest { return highest }
+  trial.next_temperature
+}
+
+// Whether each round starts from the estimate that the one before it gave.
+spec fn is_chained(fluid: Fluid, rounds: [Round]) -> Bool {
+  every i in 1..rounds.size {
+    rounds[i - 1].trial is some(trial)
+      and rounds[i].properties.temperature == next_start(fluid, trial)
+  }
+}
+
+// Whether the round leads to another that wouldn't start within 0.0001 K of it.
+spec fn is_moving(fluid: Fluid, round: Round) -> Bool {
+  round.trial is some(trial)
+    and not ((next_start(fluid, trial) - round.properties.temperature).abs() <= 0.0001)
+}
+
+// Whether this is the one outcome that the last round calls for.
+spec fn follows_from(fluid: Fluid, last: Round, outcome: Outcome) -> Bool {
+  if is_moving(fluid, last) { return outcome is :not_settled }
+  trial = last.trial else return outcome is :no_valid_correlation
+  if not trial.is_valid { return outcome is :no_valid_correlation }
+  if covers(fluid, trial.next_temperature) { return outcome is :solved(_) }
+  reports_outside(fluid, trial.next_temperature, outcome)
+}
+
+spec fn reports_outside(fluid: Fluid, needed: F64, outcome: Outcome) -> Bool {
+  outcome is :outside_table(outside)
+    and identical(outside.temperature, needed)
+    and outside.lowest == fluid.rows[0].temperature
+    and outside.highest == fluid.rows[fluid.rows.size - 1].temperature
 }
 
 // Whether the answer shows the formula and the uncertainty of the correlation that it names.
@@ -134,12 +176,21 @@ pub fn solve(fluid: Fluid, library: Library, problem: Problem) -> Calculation {
 
   // The table is never extrapolated.
   claim every round in result.rounds { is_within_rows(fluid, round.properties) }
+  claim every round in result.rounds { is_read_from(fluid, round.properties) }
 
   // Correlations are judged by the student's own problem.
   claim every round in result.rounds { has_kind_of(problem, round.conditions) }
   claim every round in result.rounds {
     has_groups_of(fluid, problem, round.properties, round.conditions.groups)
   }
+
+  // The working starts from the first estimate, and goes on only while that moves.
+  claim if result.rounds.first() is some(first) {
+    first.properties.temperature == problem.first_estimate()
+  }
+
+  claim is_chained(fluid, result.rounds) and result.rounds.size <= 100
+  claim every i in 0..result.rounds.size - 1 { is_moving(fluid, result.rounds[i]) }
 
   // Each line of the working is right, and the last one is the answer's.
   claim every round in result.rounds { tries_the_best(library, round) }
@@ -174,7 +225,16 @@ pub fn solve(fluid: Fluid, library: Library, problem: Problem) -> Calculation {
   }
 
   claim if result.outcome is :outside_table(outside) { not covers(fluid, outside.temperature) }
-  claim if result.outcome is :not_settled { result.rounds.size == 100 }
+  claim if result.outcome is :not_settled {
+    result.rounds.size == 100 and is_moving(fluid, result.rounds[99])
+  }
+
+  // The working decides the outcome, so an answer that it reached is never withheld.
+  claim match result.rounds.last() {
+    some(last) => follows_from(fluid, last, result.outcome)
+    none => reports_outside(fluid, problem.first_estimate(), result.outcome)
+      and result.rejected.is_empty()
+  }
 
   flow = Flow.of(fluid, problem) else {
     outcome = outside_table(fluid, problem.first_estimate())
@@ -183,6 +243,16 @@ pub fn solve(fluid: Fluid, library: Library, problem: Problem) -> Calculation {
 
   var estimate = problem.first_estimate(), rounds = List<Round>()
   loop {
+    invariant rounds.size < max_rounds and is_chained(fluid, rounds)
+    invariant every round in rounds { is_moving(fluid, round) }
+    invariant every round in rounds { is_read_from(fluid, round.properties) }
+    invariant match rounds.last() {
+      some(last) => last.trial is some(trial)
+        and identical(estimate, next_start(fluid, trial))
+        and rounds[0].properties.temperature == problem.first_estimate()
+      none => identical(estimate, problem.first_estimate())
+    }
+
     invariant every round in rounds {
       has_groups_of(fluid, problem, round.properties, round.conditions.groups)
     }
@@ -196,6 +266,8 @@ pub fn solve(fluid: Fluid, library: Library, problem: Problem) -> Calculation {
     // An early estimate may overshoot the table on the way to an answer that's inside it, so the
     // next round is at the table's edge instead.
     next = trial.next_temperature.clamp(fluid.lowest(), fluid.highest())
+    prove identical(next, next_start(fluid, trial))
+    prove is_moving(fluid, round) == not ((next - estimate).abs() <= tolerance)
     if (next - estimate).abs() <= tolerance {
       return conclude(outcome_at_rest(fluid, library, flow, round, trial), library, rounds)
     }
