@@ -41,6 +41,20 @@ pub spec fn is_within_rows(fluid: Fluid, found: Properties) -> Bool {
   any i in 1..fluid.rows.size { lies_between(found, fluid.rows[i - 1], fluid.rows[i]) }
 }
 
+// Whether the value is this fraction of the way from a to b, apart from rounding.
+spec fn is_on_line(value: F64, a: F64, b: F64, fraction: F64) -> Bool {
+  (value - (a + (b - a) * fraction)).abs() <= 1e-14 * (a + b)
+}
+
+spec fn is_linear(found: Properties, below: Properties, above: Properties) -> Bool {
+  fraction = (found.temperature - below.temperature) / (above.temperature - below.temperature)
+  below.temperature <= found.temperature <= above.temperature
+    and is_on_line(found.density, below.density, above.density, fraction)
+    and is_on_line(found.viscosity, below.viscosity, above.viscosity, fraction)
+    and is_on_line(found.conductivity, below.conductivity, above.conductivity, fraction)
+    and is_on_line(found.specific_heat, below.specific_heat, above.specific_heat, fraction)
+}
+
 // Interpolates linearly between the two nearest rows. Returns none outside the table.
 pub fn Fluid.properties_at(self, temperature: F64) -> Properties? {
   claim never panics
@@ -48,6 +62,10 @@ pub fn Fluid.properties_at(self, temperature: F64) -> Properties? {
   claim (result is not none) == covers(self, temperature)
   claim if result is some(found) {
     found.temperature == temperature and is_within_rows(self, found)
+  }
+
+  claim if result is some(found) {
+    any i in 1..@rows.size { is_linear(found, @rows[i - 1], @rows[i]) }
   }
 
   if not (@lowest() <= temperature <= @highest()) { return none }
@@ -71,7 +89,7 @@ pub fn Fluid.properties_at(self, temperature: F64) -> Properties? {
 fn blend(a: Positive, b: Positive, fraction: F64) -> Positive {
   require 0.0 <= fraction <= 1.0
 
-  claim is_between(result, a, b)
+  claim is_between(result, a, b) and is_on_line(result, a, b, fraction)
 
   // This form gives a row's own value exactly. The clamp only undoes rounding, which could put the
   // last bit outside the two values.
