@@ -31,15 +31,17 @@ pub State is saved_state.Stored {
     State { fluids, correlations } = after  // A new table won't compile until it's listed here.
 
     is_instructor = tx.role >= instructor_role
-    tx.guard_rule(
+    kept_fluids = tx.keeps_rule(
       "only instructors change fluids",
       fluids.all_changes(before.fluids, (_, _, _) => is_instructor),
     )
+    proved require kept_fluids
 
-    tx.guard_rule(
+    kept_correlations = tx.keeps_rule(
       "only instructors change correlations",
       correlations.all_changes(before.correlations, (_, _, _) => is_instructor),
     )
+    proved require kept_correlations
 
     // Every round of a calculation tries every correlation, so this limits a request's work.
     tx.guard_rule(
