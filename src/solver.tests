@@ -3,6 +3,7 @@ import math
 import ./formula
 import ./correlation { Correlation, Range }
 import ./flow { Geometry, Pipe, Plate }
+import ./model { look_up }
 import ./samples { pipe_problem }
 import ./units { Kelvin, Positive }
 
@@ -151,18 +152,6 @@ fn textbook(re: F64, pr: F64, viscosity_ratio: F64?, rise: F64) -> List<(Text, F
   }
 
   valid
-}
-
-fn look_up(rows: [Properties], temperature: F64, column: fn(Properties) -> F64) -> F64? {
-  for i in 1..rows.size {
-    (a, b) = (rows[i - 1], rows[i])
-    if a.temperature <= temperature <= b.temperature {
-      slope = (column(b) - column(a)) / (b.temperature - a.temperature)
-      return column(a) + slope * (temperature - a.temperature)
-    }
-  }
-
-  none
 }
 
 // This starts from the answer's outlet temperature, as a marker would, and uses none of the

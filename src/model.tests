@@ -1,0 +1,140 @@
+// One round of a calculation, done slowly from the textbook and NOTES.md. It uses the program's
+// types, and none of its functions.
+import math { pi }
+import ./correlation { Correlation }
+import ./flow { Problem }
+import ./fluid { Fluid, Properties }
+import ./groups { Group }
+
+pub fn look_up(rows: [Properties], temperature: F64, column: fn(Properties) -> F64) -> F64? {
+  for i in 1..rows.size {
+    (a, b) = (rows[i - 1], rows[i])
+    if a.temperature <= temperature <= b.temperature {
+      slope = (column(b) - column(a)) / (b.temperature - a.temperature)
+      return column(a) + slope * (temperature - a.temperature)
+    }
+  }
+
+  none
+}
+
+// A group that has no value is left out.
+pub type Values = Map<Group, F64>
+
+// What a correlation's formula means. The model never reads the formula itself.
+pub type Law = gnielinski | hausen | plate_mixed | powers(F64, List<(Group, F64)>)
+
+fn Law.nusselt(self, groups: Values) -> F64? {
+  (re, pr) = (groups[:reynolds], groups[:prandtl])
+  match self {
+    :gnielinski => {
+      f = 1.0 / (0.79 * re.ln() - 1.64).powi(2)
+      f / 8.0 * (re - 1e3) * pr / (1.0 + 12.7 * (f / 8.0).sqrt() * (pr.cbrt().powi(2) - 1.0))
+    }
+    :hausen => groups.get(:graetz).map(gz => 3.66 + 0.0668 * gz / (1.0 + 0.04 * gz.cbrt().powi(2)))
+    :plate_mixed => (0.037 * re.pow(0.8) - 871.0) * pr.cbrt()
+    :powers(factor, exponents) => {
+      var product = factor
+      for (group, exponent) in exponents { product *= (try groups.get(group)).pow(exponent) }
+      product
+    }
+  }
+}
+
+pub data Entry { name: Text, correlation: Correlation, law: Law }
+pub data Case { fluid: Fluid, entries: List<Entry>, problem: Problem }
+
+pub fn Case.read(self, temperature: F64, column: fn(Properties) -> F64) -> F64 {
+  look_up(@fluid.rows, temperature, column) else panic("extrapolated")
+}
+
+pub fn Case.start(self) -> F64 {
+  @problem.fluid_temperature + if @problem.geometry is :plate(_) { @excess() / 2.0 } else { 0.0 }
+}
+
+// How much warmer the wall is than the fluid.
+pub fn Case.excess(self) -> F64 { @problem.wall_temperature - @problem.fluid_temperature }
+
+fn Case.density(self) -> F64 { @read(@start(), row => row.density) }
+
+pub fn Case.groups(self, temperature: F64) -> Values {
+  viscosity = @read(temperature, row => row.viscosity)
+  kinematic = viscosity / @density()
+  diffusivity = @read(temperature, row => row.conductivity)
+    / (@density() * @read(temperature, row => row.specific_heat))
+
+  var groups = Values()
+  groups[:prandtl] = kinematic / diffusivity
+  match @problem.geometry {
+    :plate(plate) => {
+      groups[:reynolds] = @problem.speed * plate.length / kinematic
+      groups[:peclet] = @problem.speed * plate.length / diffusivity
+    }
+    :pipe(pipe) => {
+      groups[:reynolds] = @problem.speed * pipe.diameter / kinematic
+      groups[:peclet] = @problem.speed * pipe.diameter / diffusivity
+      groups[:graetz] = @problem.speed * pipe.diameter.powi(2) / (diffusivity * pipe.length)
+      groups[:length_ratio] = pipe.length / pipe.diameter
+      if look_up(@fluid.rows, @problem.wall_temperature, row => row.viscosity) is some(at_wall) {
+        groups[:viscosity_ratio] = viscosity / at_wall
+      }
+    }
+  }
+
+  groups
+}
+
+// A correlation that only its ranges could rule out. It's valid if it misses them by 0.
+pub data Candidate { name: Text, correlation: Correlation, nusselt: F64, miss: F64 }
+
+// The best comes first.
+pub fn Case.candidates(self, temperature: F64) -> List<Candidate> {
+  groups = @groups(temperature)
+  @entries.filter_map(entry => @candidate(entry, groups)).sorted_by(found => {
+    uncertainty: F64 = if found.miss == 0.0 { found.correlation.uncertainty_percent } else { 0.0 }
+    (found.miss, uncertainty, found.name[..])
+  })
+}
+
+fn Case.candidate(self, entry: Entry, groups: Values) -> Candidate? {
+  Entry { name, correlation, law } = entry
+  if (correlation.shape is :pipe) != (@problem.geometry is :pipe(_)) { return none }
+  if correlation.only_when == :heating and @excess() <= 0.0 { return none }
+  if correlation.only_when == :cooling and @excess() >= 0.0 { return none }
+
+  var miss = 0.0
+  for range in correlation.ranges {
+    value = try groups.get(range.group)
+    nearest = value.clamp(range.min else 0.0, range.max else F64.infinity())
+    miss += (value - nearest).abs() / max(value, nearest)
+  }
+
+  nusselt = try law.nusselt(groups)
+  if 1e-9 <= nusselt <= 1e12 { Candidate { name, correlation, nusselt, miss } } else { none }
+}
+
+pub data Heat { coefficient: F64, rate: F64, outlet: F64?, next_temperature: F64 }
+
+pub fn Case.heat(self, temperature: F64, nusselt: F64) -> Heat {
+  conductivity = @read(temperature, row => row.conductivity)
+  match @problem.geometry {
+    :plate(plate) => Heat {
+      coefficient: nusselt * conductivity / plate.length,
+      rate: nusselt * conductivity * plate.width * @excess(),
+      outlet: none,
+      next_temperature: @start(),
+    }
+    :pipe(pipe) => {
+      // The program works from the heat that the fluid gains, and this from what crosses the wall.
+      decay = 4.0 * nusselt / @groups(temperature)[:graetz]
+      log_mean = @excess() * -(-decay).expm1() / decay
+      outlet = @problem.wall_temperature - @excess() * (-decay).exp()
+      Heat {
+        coefficient: nusselt * conductivity / pipe.diameter,
+        rate: nusselt * conductivity * pi * pipe.length * log_mean,
+        outlet,
+        next_temperature: (@problem.fluid_temperature + outlet) / 2.0,
+      }
+    }
+  }
+}
