@@ -3,9 +3,11 @@ import json
 import tasks
 import server/access_test { Customer }
 import server/request_search
-import server/scenarios { Reply, TestClient, anonymous, as_user, kill, start }
+import server/scenarios { Reply, TestClient, anonymous, as_user, kill, power_loss, start }
+import ./flow { Geometry, Plate, Problem }
 import ./fluid { Fluid }
 import ./samples
+import ./selection
 import ./solver { Calculation }
 
 fn with_server(scenario: fn()) {
@@ -256,6 +258,113 @@ test "whatever fails, what was acknowledged is kept" with scenarios {
     for i, (path, _) in saves {
       if replies[i].end is :status(201) { expect anonymous().get(path).body == replies[i].body }
     }
+  })
+}
+
+// With so few names, steps often replace or delete what another saved.
+type Slot = a | b
+
+table Example | file: Str {
+  gnielinski  | "gnielinski"
+  hausen      | "hausen"
+  cooling     | "dittus-boelter-cooling"
+  sieder_tate | "sieder-tate"
+  plate       | "plate-laminar"
+}
+
+type Step =
+  | save_fluid(slot: Slot, is_air: Bool)
+  | save_correlation(Slot, Example)
+  | delete_fluid(Slot)
+  | delete_correlation(Slot)
+  | lose_power
+
+type Steps = List<Step> where it.size <= 12
+
+data Stored { fluids: Map<Text, Fluid> = Map(), library: selection.Library = Map() }
+
+fn take_step(admin: TestClient, edit stored: Stored, step: Step) {
+  match step {
+    :save_fluid(slot, is_air) => {
+      fluid = if is_air { samples.air() } else { samples.water() }
+      status = admin.put("/fluids/{slot.name}", json.encode(fluid)).status()
+      expect status == if stored.fluids.has(slot.name) { 200 } else { 201 }
+      stored.fluids[slot.name] = fluid
+    }
+    :save_correlation(slot, example) => {
+      status =
+        admin.put("/correlations/{slot.name}", samples.correlation_json(example.file)).status()
+      expect status == if stored.library.has(slot.name) { 200 } else { 201 }
+      stored.library[slot.name] = samples.correlation(example.file)
+    }
+    :delete_fluid(slot) => {
+      existed = stored.fluids.swap_remove(slot.name) is not none
+      expect admin.delete("/fluids/{slot.name}").status() == if existed { 204 } else { 404 }
+    }
+    :delete_correlation(slot) => {
+      existed = stored.library.swap_remove(slot.name) is not none
+      expect admin.delete("/correlations/{slot.name}").status() == if existed { 204 } else { 404 }
+    }
+    :lose_power => {
+      power_loss()
+      start([])
+    }
+  }
+}
+
+// The solver's proofs start from its arguments and end at its result, and this covers the rest.
+test "a student gets the solver's result for their own problem and what's stored now" (steps: Steps)
+    with scenarios {
+  pipe = samples.pipe_problem(speed: 1.0, inlet: 300.0, wall: 350.0)
+  plate = Problem { ..pipe, geometry: Geometry.plate(Plate { length: 0.2, width: 3.0 }) }
+  with_server(() => {
+    admin = log_in("admin")
+    var stored = Stored {}
+    opening: List<Step> = [
+      :save_fluid(:a, false),
+      :save_fluid(:b, true),
+      :save_correlation(:b, :gnielinski),
+    ]
+    for step in opening + steps {
+      take_step(admin, edit stored, step)
+      by_name = Map.of(stored.library.keys().sorted(), name => (copy name, stored.library[name]))
+      for slot in Slot.all {
+        for problem in [pipe, plate] {
+          reply = calculate(`{"fluid":` + json.quote(slot.name) + "," + json.encode(problem)[1..])
+          match stored.fluids.get(slot.name) {
+            some(fluid) => expect reply.body == json.encode(solver.solve(fluid, by_name, problem))
+            none => expect reply.status() == 400
+          }
+        }
+      }
+    }
+  })
+}
+
+test "a plate's whole reply has the fields that README.md names" with scenarios {
+  with_server(() => {
+    admin = log_in("admin")
+    row = `{"temperature":T,"density":8,"viscosity":0.5,"conductivity":3,"specific_heat":12}`
+    table = `{"rows":[` + row.replace("T", "300") + "," + row.replace("T", "400") + "]}"
+    expect admin.put("/fluids/oil", table).status() == 201
+    for (name, nusselt) in [("a", 100), ("b", 150)] {
+      correlation = constant_correlation(nusselt).replace("pipe", "plate")
+      expect admin.put("/correlations/{name}", correlation).status() == 201
+    }
+
+    reply = calculate(
+      `{"fluid":"oil","geometry":{"shape":"plate","length":2,"width":5},"speed":1,"fluid_temperature":320,"wall_temperature":300}`
+    )
+    expect reply.json_at("outcome")
+      == `{"status":"solved","correlation":"a","formula":"100","uncertainty_percent":5,`
+        + `"result":{"nusselt":100,"coefficient":150,"heat_rate":-30000},`
+        + `"alternatives":[{"correlation":"b",`
+        + `"result":{"nusselt":150,"coefficient":225,"heat_rate":-45000},"difference_percent":50}]}`
+    expect reply.json_at("rounds")
+      == `[{"properties":`
+        + row.replace("T", "310")
+        + `,"conditions":{"shape":"plate","direction":"cooling","groups":{"Re":32,"Pr":2,"Pe":64}},`
+        + `"trial":{"correlation":"a","is_valid":true,"nusselt":100,"coefficient":150,"next_temperature":310}}]`
   })
 }
 
