@@ -261,6 +261,76 @@ test "whatever fails, what was acknowledged is kept" with scenarios {
   })
 }
 
+test "whatever fails, a replacement or a delete is all or nothing, and lasts if acknowledged"
+    with scenarios {
+  with_server(() => {
+    (admin, student) = (log_in("admin"), anonymous())
+    water = admin.put("/fluids/f", samples.water_json).body
+    correlation = admin.put("/correlations/c", constant_correlation(100)).body
+    (replaced, deleted) =
+      simulate(() => (admin.put("/fluids/f", samples.air_json), admin.delete("/correlations/c")))
+    power_loss()
+    start([])
+
+    (fluid, left) = (student.get("/fluids/f").body, student.get("/correlations/c"))
+    expect fluid == json.encode(samples.air())
+      or fluid == water and replaced.end is not :status(200)
+    expect left.status() == 404 or left.body == correlation and deleted.end is not :status(204)
+  })
+}
+
+test "the deepest formula that's accepted still works after a power loss" with scenarios {
+  with_server(() => {
+    admin = log_in("admin")
+    deepest = constant_correlation(77).replace("77", "-".repeat(498) + "77")
+    expect admin.put("/fluids/water", samples.water_json).status() == 201
+    expect admin.put("/correlations/deep", deepest).status() == 201
+    power_loss()
+    start([])
+    expect calculate(heated_water).int_at("outcome.result.nusselt") == 77
+  })
+}
+
+test "an instructor who saves while being removed is told whether it was saved" with scenarios {
+  with_server(() => {
+    admin = log_in("admin")
+    id = add_instructor(admin, "ann").text_at("id")
+    ann = log_in("ann")
+    replies = simulate(only: [], () => tasks.map_index(2, i => {
+      if i == 0 {
+        admin.delete("/instructors/{id}")
+      } else {
+        ann.put("/fluids/water", samples.water_json)
+      }
+    }))
+
+    is_saved = anonymous().get("/fluids/water").status() == 200
+    expect replies[0].status() == 204 and replies[1].status() == if is_saved { 201 } else { 401 }
+  })
+}
+
+test "of two instructors, one gets the library's last place, and either may still replace"
+    with scenarios {
+  with_server(() => {
+    (admin, body) = (log_in("admin"), constant_correlation(100))
+    _ = add_instructor(admin, "ann")
+    instructors = [admin, log_in("ann")]
+    for number in 0..199 {
+      expect admin.put("/correlations/{number}", body).status() == 201
+    }
+
+    statuses = simulate(
+      only: [],
+      () => tasks.map_index(2, i => instructors[i].put("/correlations/last-{i}", body).status()),
+    )
+    expect statuses.sorted() == [201, 409]
+    expect anonymous().get("/correlations").int_at("names.size") == 200
+    for instructor in instructors {
+      expect instructor.put("/correlations/0", body).status() == 200
+    }
+  })
+}
+
 // With so few names, steps often replace or delete what another saved.
 type Slot = a | b
 
