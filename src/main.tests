@@ -212,6 +212,21 @@ test "a problem that makes no sense is refused, with the field at fault" with sc
   })
 }
 
+test "a problem at the limits is taken, and one just beyond them isn't" with scenarios {
+  with_server(() => {
+    store_examples(log_in("admin"))
+    for (part, at_limit, beyond) in [
+      ("350", "1", "0.99"),
+      ("350", "100000", "100001"),
+      ("0.02", "1e-9", "0.99e-9"),
+      ("0.02", "1e9", "1.01e9"),
+    ] {
+      expect calculate(heated_water.replace(part, at_limit)).status() == 200
+      expect calculate(heated_water.replace(part, beyond)).status() == 400
+    }
+  })
+}
+
 // A correlation that gives this Nusselt number for any pipe.
 fn constant_correlation(nusselt: Int) -> Text {
   `{"shape":"pipe","nusselt":"NU","ranges":[{"group":"Re","min":0}],"uncertainty_percent":5}`.replace(

@@ -42,6 +42,36 @@ test "a formula with no usable result is rejected, though its ranges hold" {
   expect judge(broken, heated_pipe(20_000.0)) == :rejected(:usable_result)
 }
 
+test "of several failed conditions, the first is listed" {
+  conditions = heated_pipe(20_000.0)
+  var correlation = Correlation {
+    shape: :pipe,
+    only_when: :cooling,
+    ranges: [
+      Range { group: :prandtl, min: 2.0 },
+      Range { group: :viscosity_ratio, max: 10.0 },
+      Range { group: :reynolds, max: 10.0 },
+    ],
+    nusselt: formula.parse("0") else panic("it parses"),
+    uncertainty_percent: 5.0,
+  }
+
+  expect why_not(correlation, Conditions { ..conditions, shape: :plate }) == "It's for a pipe."
+  expect why_not(correlation, conditions) == "It's only for cooling the fluid."
+
+  correlation.only_when = none
+  for i, explanation in [
+    "It needs 2 <= Pr.",
+    "It needs mu_over_mu_wall, but the wall's temperature is outside the fluid's table.",
+    "It needs Re <= 10.",
+  ] {
+    expect why_not(correlation, conditions) == explanation
+    correlation.ranges[i] = Range { group: :reynolds, min: 0.0 }
+  }
+
+  expect why_not(correlation, conditions) == "Its formula gives no usable Nusselt number here."
+}
+
 test "with no difference in temperature, the fluid isn't heated or cooled" {
   correlation = samples.correlation(each("dittus-boelter-heating", "dittus-boelter-cooling"))
   conditions = Conditions { ..heated_pipe(20_000.0), direction: none }
