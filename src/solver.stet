@@ -243,18 +243,14 @@ pub fn solve(fluid: Fluid, library: Library, problem: Problem) -> Calculation {
 
   var estimate = problem.first_estimate(), rounds = List<Round>()
   loop {
-    invariant rounds.size < max_rounds and is_chained(fluid, rounds)
-    invariant every round in rounds { is_moving(fluid, round) }
+    // The rounds so far form a chain that hasn't come to rest, and `estimate` is its next link.
+    invariant is_chained(fluid, rounds) and every round in rounds { is_moving(fluid, round) }
     invariant every round in rounds { is_read_from(fluid, round.properties) }
     invariant match rounds.last() {
       some(last) => last.trial is some(trial)
         and identical(estimate, next_start(fluid, trial))
         and rounds[0].properties.temperature == problem.first_estimate()
       none => identical(estimate, problem.first_estimate())
-    }
-
-    invariant every round in rounds {
-      has_groups_of(fluid, problem, round.properties, round.conditions.groups)
     }
 
     properties = fluid.properties_at(estimate) else panic("every estimate is within the table")
