@@ -99,7 +99,8 @@ pub fn Flow.of(fluid: Fluid, problem: Problem) -> Flow? {
     (flow.wall_viscosity is not none) == covers(fluid, problem.wall_temperature)
   }
 
-  // At any estimate, the flow's conditions are the problem's.
+  // The flow is the problem's, and so are its conditions at any estimate.
+  claim if result is some(flow) { identical(flow.problem, problem) }
   claim if result is some(flow) {
     every at: Properties {
       has_kind_of(problem, flow.conditions(at))
