@@ -13,6 +13,7 @@
 3. If the temperature didn't settle, I get no answer.
 4. Every rejected formula is listed with a condition that it really failed, and no valid formula is rejected.
 5. Only instructors change the tables and correlations, and what they saved isn't lost.
+6. The working is that of my own problem: each round follows from the one before, and the last gives my answer.
 
 ## Other rules
 - A range includes its ends.
