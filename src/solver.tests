@@ -84,6 +84,13 @@ test "a correlation that's valid only at the start gives no answer" {
   expect calculation.outcome is :no_valid_correlation and calculation.rejected.size == 7
 }
 
+test "a pipe that's exactly ten diameters long is long enough" {
+  geometry = Geometry.pipe(Pipe { diameter: 0.07, length: 0.7 })
+  calculation = solve_water(Problem { ..pipe_problem(1.0, 300.0, 350.0), geometry })
+  expect calculation.outcome is :solved(Answer { correlation: "gnielinski", .. })
+  expect calculation.answer().alternatives.size == 2
+}
+
 test "with no correlations there's no answer" {
   calculation = solve(samples.water(), Library(), pipe_problem(1.0, 300.0, 350.0))
   expect calculation.outcome is :no_valid_correlation and calculation.rounds.size == 1
