@@ -24,8 +24,10 @@ pub Unmet is Json { tag = :member("condition") }
 
 pub type Verdict = valid(Nusselt) | rejected(Unmet)
 
+// A group is worked out in floats, so one that's within a part in 1e12 of an end is at that end.
 spec fn is_inside(value: F64, range: Range) -> Bool {
-  (if range.min is some(low) { low <= value }) and (if range.max is some(high) { value <= high })
+  (if range.min is some(low) { low - 1e-12 * low.abs() <= value })
+    and (if range.max is some(high) { value <= high + 1e-12 * high.abs() })
 }
 
 pub spec fn is_valid(correlation: Correlation, conditions: Conditions) -> Bool {

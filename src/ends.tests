@@ -1,0 +1,73 @@
+// Problems that land exactly on a limit, as a textbook's round numbers often do. Their exact values
+// are worked out in whole numbers, so they don't share the program's rounding.
+import ./correlation { Correlation, Range }
+import ./flow { Geometry, Pipe, Problem }
+import ./fluid { Fluid, Properties }
+import ./formula
+import ./groups { Group }
+import ./solver
+
+type Hundredths = Int where 1 <= it <= 999
+
+data OnPaper {
+  density: Hundredths,
+  viscosity: Hundredths,
+  conductivity: Hundredths,
+  specific_heat: Hundredths,
+  speed: Hundredths,
+  diameter: Hundredths,
+  length: Hundredths,
+}
+
+// The float that's read from this number's decimal digits.
+fn typed(hundredths: Int) -> F64 { F64(hundredths) / 100.0 }
+
+// The float that's nearest to the group's exact value.
+fn OnPaper.exact(self, group: Group) -> F64 {
+  flow = @density * @speed * @diameter
+  (above, below) = match group {
+    :reynolds => (flow, @viscosity * 10_000)
+    :prandtl => (@viscosity * @specific_heat, @conductivity * 100)
+    :peclet => (flow * @specific_heat, @conductivity * 1_000_000)
+    :graetz => (flow * @specific_heat * @diameter, @conductivity * @length * 1_000_000)
+    :length_ratio => (@length, @diameter)
+    :viscosity_ratio => (1, 1)
+  }
+
+  F64(above) / F64(below)
+}
+
+// Whether there's an answer, if the only correlation has this range.
+fn OnPaper.is_solved_with(self, range: Range) -> Bool {
+  row = Properties {
+    temperature: 280.0,
+    density: typed(@density),
+    viscosity: typed(@viscosity),
+    conductivity: typed(@conductivity),
+    specific_heat: typed(@specific_heat),
+  }
+
+  problem = Problem {
+    geometry: Geometry.pipe(Pipe { diameter: typed(@diameter), length: typed(@length) }),
+    speed: typed(@speed),
+    fluid_temperature: 300.0,
+    wall_temperature: 350.0,
+  }
+
+  nusselt = formula.parse("3.66") else panic("it parses")
+  only = Correlation { shape: :pipe, nusselt, ranges: [range], uncertainty_percent: 5.0 }
+  fluid = Fluid { rows: [row, Properties { ..row, temperature: 370.0 }] }
+  solver.solve(fluid, Map.of_pairs([("only", only)]), problem).outcome is :solved(_)
+}
+
+test "a group that's at a range's end on paper is inside it, and one just beyond isn't" (
+  paper: OnPaper,
+) {
+  for group in Group.all {
+    exact = paper.exact(group)
+    expect paper.is_solved_with(Range { group, min: exact })
+    expect paper.is_solved_with(Range { group, max: exact })
+    expect not paper.is_solved_with(Range { group, min: exact * (1.0 + 2e-12) })
+    expect not paper.is_solved_with(Range { group, max: exact * (1.0 - 2e-12) })
+  }
+}
