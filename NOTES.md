@@ -16,7 +16,7 @@
 6. The working is that of my own problem: each round follows from the one before, and the last gives my answer.
 
 ## Other rules
-- A range includes its ends.
+- A range includes its ends. A group within a part in 1e12 of an end is at that end, so the working may show an `L_over_D` of 9.999999999999998 for a correlation that needs 10.
 - Properties are interpolated linearly. Only the estimate has to be in the table, and a pipe's inlet, whose density sets the mass flow. A wall outside the table rules out just the correlations that need `mu_over_mu_wall`.
 - In a round where no correlation is valid, the one whose ranges are missed by the least stands in, marked `is_valid: false`. It never gives an answer.
 - An estimate that overshoots the table is moved back to its edge. If it still points outside from there, there's no answer.

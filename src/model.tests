@@ -106,7 +106,8 @@ fn Case.candidate(self, entry: Entry, groups: Values) -> Candidate? {
   for range in correlation.ranges {
     value = try groups.get(range.group)
     nearest = value.clamp(range.min else 0.0, range.max else F64.infinity())
-    miss += (value - nearest).abs() / max(value, nearest)
+    gap = (value - nearest).abs() / max(value, nearest)
+    if gap > 1e-12 { miss += gap }
   }
 
   nusselt = try law.nusselt(groups)

@@ -5,3 +5,7 @@ pub type Kelvin = F64 where 1.0 <= it <= 100_000.0, "must be 1 to 100000 kelvin"
 
 // A size, a speed or a property, in SI units.
 pub type Positive = F64 where 1e-9 <= it <= 1e9, "must be 1e-9 to 1e9"
+
+// How far from `exact` rounding may leave a number that's equal to it on paper. For example,
+// 0.7 / 0.07 comes out as 9.999999999999998.
+pub fn rounding_at(exact: F64) -> F64 { 1e-12 * exact.abs() }

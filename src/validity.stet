@@ -2,6 +2,7 @@
 import json { Json }
 import ./correlation { Correlation, Direction, Range, Shape }
 import ./groups { Group, Groups }
+import ./units { rounding_at }
 
 // All that a correlation is judged by. There's no direction if the wall and the fluid are equally
 // warm.
@@ -117,8 +118,8 @@ fn wrong_kind(correlation: Correlation, conditions: Conditions) -> Unmet? {
 }
 
 fn contains(range: Range, value: F64) -> Bool {
-  (range.min is none or range.min is some(low) and value >= low)
-    and (range.max is none or range.max is some(high) and value <= high)
+  (range.min is none or range.min is some(low) and value >= low - rounding_at(low))
+    and (range.max is none or range.max is some(high) and value <= high + rounding_at(high))
 }
 
 fn nusselt_from(correlation: Correlation, conditions: Conditions) -> Nusselt? {

@@ -13,10 +13,14 @@ test "a valid correlation gives its Nusselt number" {
   expect verdict is :valid(nusselt) and nusselt.is_near(230.0, 1e-9)
 }
 
-test "a range includes its ends, and nothing beyond" {
+test "a range includes its ends, and nothing beyond rounding" {
   gnielinski = samples.correlation("gnielinski")
   for reynolds in [3e3, 5e6] { expect why_not(gnielinski, heated_pipe(reynolds)) == "valid" }
   for reynolds in [F64(3e3).nextafter(0.0), F64(5e6).nextafter(6e6)] {
+    expect why_not(gnielinski, heated_pipe(reynolds)) == "valid"
+  }
+
+  for reynolds in [2_999.999_999_99, 5_000_000.000_01] {
     expect why_not(gnielinski, heated_pipe(reynolds)) == "It needs 3000 <= Re <= 5000000."
   }
 }
