@@ -113,6 +113,17 @@ test "an inlet outside the table isn't worked on" {
   expect calculation.rounds.is_empty()
 }
 
+// Air at -100 °C over a plate at 0 °C, with a table that starts at -50 °C.
+test "a film temperature that's exactly the table's first is in the table" {
+  air = samples.air()
+  fluid = Fluid { rows: [Properties { ..air.rows[0], temperature: 223.15 }, air.rows[1]] }
+  geometry = Geometry.plate(Plate { length: 0.5, width: 2.0 })
+  problem = Problem { geometry, speed: 1.0, fluid_temperature: 173.15, wall_temperature: 273.15 }
+  calculation = solve(fluid, samples.library(), problem)
+  expect calculation.outcome is :solved(_)
+  expect calculation.rounds[0].properties == fluid.rows[0]
+}
+
 test "the table has to reach the final estimate, but not an early one that overshoots" {
   problem = pipe_problem(speed: 1.0, inlet: 360.0, wall: 290.0)
   full = solve_water(problem)
