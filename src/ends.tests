@@ -1,11 +1,12 @@
 // Problems that land exactly on a limit, as a textbook's round numbers often do. Their exact values
 // are worked out in whole numbers, so they don't share the program's rounding.
 import ./correlation { Correlation, Range }
-import ./flow { Geometry, Pipe, Problem }
+import ./flow { Geometry, Pipe, Plate, Problem }
 import ./fluid { Fluid, Properties }
 import ./formula
 import ./groups { Group }
-import ./solver
+import ./samples
+import ./solver { Calculation }
 
 type Hundredths = Int where 1 <= it <= 999
 
@@ -69,5 +70,43 @@ test "a group that's at a range's end on paper is inside it, and one just beyond
     expect paper.is_solved_with(Range { group, max: exact })
     expect not paper.is_solved_with(Range { group, min: exact * (1.0 + 2e-12) })
     expect not paper.is_solved_with(Range { group, max: exact * (1.0 - 2e-12) })
+  }
+}
+
+// In hundredths of a kelvin.
+type Middle = Int where 20_000 <= it <= 200_000
+type Spread = Int where 1 <= it <= 19_000
+
+// Solves the problem with a table that runs from the fluid's temperature to `end`.
+fn solve_with_table_to(end: F64, problem: Problem) -> Calculation {
+  row = samples.water().rows[0]
+  temperatures = [min(end, problem.fluid_temperature), max(end, problem.fluid_temperature)]
+  rows = temperatures.map(temperature => Properties { ..row, temperature })
+  solver.solve(Fluid { rows }, samples.library(), problem)
+}
+
+test "an estimate that's at the table's end on paper is inside it, and one just beyond isn't" (
+  middle: Middle,
+  spread: Spread,
+) {
+  // This pipe is so long that its outlet is at the wall's temperature.
+  geometries: List<Geometry> = [
+    :pipe(Pipe { diameter: 0.001, length: 100.0 }),
+    :plate(Plate { length: 1.0, width: 1.0 }),
+  ]
+
+  for geometry in geometries {
+    for sign in [1, -1] {
+      problem = Problem {
+        geometry,
+        speed: 0.01,
+        fluid_temperature: typed(middle - sign * spread),
+        wall_temperature: typed(middle + sign * spread),
+      }
+
+      expect solve_with_table_to(typed(middle), problem).outcome is :solved(_)
+      short = typed(middle) * (1.0 - F64(sign) * 2e-12)
+      expect solve_with_table_to(short, problem).outcome is :outside_table(_)
+    }
   }
 }
