@@ -19,7 +19,7 @@
 - A range includes its ends. A group within a part in 1e12 of an end is at that end, so the working may show an `L_over_D` of 9.999999999999998 for a correlation that needs 10.
 - Properties are interpolated linearly. Only the estimate has to be in the table, and a pipe's inlet, whose density sets the mass flow. A wall outside the table rules out just the correlations that need `mu_over_mu_wall`.
 - In a round where no correlation is valid, the one whose ranges are missed by the least stands in, marked `is_valid: false`. It never gives an answer.
-- An estimate that overshoots the table is moved back to its edge. If it still points outside from there, there's no answer.
+- An estimate that overshoots the table is moved back to its edge. If it still points outside from there, there's no answer. A mean that's beyond the edge by no more than a part in 1e12 is on it.
 - The estimate starts at a pipe's inlet, and follows one path. Near a change of regime, another correlation might be self-consistent at some other temperature, and that isn't searched for.
 - Alternatives are evaluated at the answer's final conditions, and aren't iterated by themselves.
 - A correlation is rejected if any step of its formula isn't finite, or its Nusselt number is outside 1e-9 to 1e12.

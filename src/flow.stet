@@ -25,13 +25,15 @@ pub data Problem is Json {
 
 // The temperature at which properties are first read. For a plate that's the film temperature,
 // which is already final.
-pub fn Problem.first_estimate(self) -> F64 {
+pub fn Problem.first_estimate(self, fluid: Fluid) -> F64 {
   claim if @geometry is :pipe(_) { result == @fluid_temperature }
-  claim if @geometry is :plate(_) { result == (@fluid_temperature + @wall_temperature) / 2.0 }
+  claim if @geometry is :plate(_) {
+    result == fluid.halfway(@fluid_temperature, @wall_temperature)
+  }
 
   match @geometry {
     :pipe(_) => @fluid_temperature
-    :plate(_) => (@fluid_temperature + @wall_temperature) / 2.0
+    :plate(_) => fluid.halfway(@fluid_temperature, @wall_temperature)
   }
 }
 
@@ -82,7 +84,7 @@ pub spec fn has_groups_of(fluid: Fluid, problem: Problem, at: Properties, groups
             and identical(groups.viscosity_ratio, some(at.viscosity / wall.viscosity))
           none => groups.viscosity_ratio is none
         }
-      :plate(plate) => fluid.properties_at((fluid_temperature + wall_temperature) / 2.0)
+      :plate(plate) => fluid.properties_at(fluid.halfway(fluid_temperature, wall_temperature))
           is some(film)
         and is_within_rows(fluid, film)
         and identical(groups.reynolds, film.density * speed * plate.length / at.viscosity)
@@ -94,7 +96,7 @@ pub spec fn has_groups_of(fluid: Fluid, problem: Problem, at: Properties, groups
 
 // Returns none if the first estimate is outside the fluid's table.
 pub fn Flow.of(fluid: Fluid, problem: Problem) -> Flow? {
-  claim (result is not none) == covers(fluid, problem.first_estimate())
+  claim (result is not none) == covers(fluid, problem.first_estimate(fluid))
   claim if result is some(flow) {
     (flow.wall_viscosity is not none) == covers(fluid, problem.wall_temperature)
   }
@@ -108,7 +110,7 @@ pub fn Flow.of(fluid: Fluid, problem: Problem) -> Flow? {
     }
   }
 
-  start = try fluid.properties_at(problem.first_estimate())
+  start = try fluid.properties_at(problem.first_estimate(fluid))
   Flow {
     problem,
     mass_flux: start.density * problem.speed,
@@ -179,7 +181,7 @@ pub fn Flow.transfer(self, properties: Properties, nusselt: Nusselt) -> Transfer
 }
 
 // The temperature at which properties should have been read, if this transfer is right.
-pub fn Flow.next_estimate(self, transfer: Transfer) -> F64 {
-  outlet = transfer.outlet_temperature else return @problem.first_estimate()
-  (@problem.fluid_temperature + outlet) / 2.0
+pub fn Flow.next_estimate(self, fluid: Fluid, transfer: Transfer) -> F64 {
+  outlet = transfer.outlet_temperature else return @problem.first_estimate(fluid)
+  fluid.halfway(@problem.fluid_temperature, outlet)
 }

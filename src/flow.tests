@@ -22,20 +22,21 @@ test "a pipe keeps its inlet's mass flow, and warms toward the wall" {
   transfer = flow.transfer(properties, 150.0)
   expect is_close(transfer.coefficient, 4710.0) and is_close(transfer.heat_rate, 32230.636)
   expect is_close(transfer.outlet_temperature, 324.62949)
-  expect is_close(flow.next_estimate(transfer), 312.31474)
+  expect is_close(flow.next_estimate(samples.water(), transfer), 312.31474)
 }
 
 test "a plate's properties are read at the film temperature" {
   geometry = Geometry.plate(Plate { length: 0.5, width: 2.0 })
   problem = Problem { geometry, speed: 10.0, fluid_temperature: 400.0, wall_temperature: 300.0 }
-  (flow, properties) = flow_and_properties(samples.air(), problem, problem.first_estimate())
+  air = samples.air()
+  (flow, properties) = flow_and_properties(air, problem, problem.first_estimate(air))
   Conditions { shape, direction, groups } = flow.conditions(properties)
   expect shape == :plate and direction == :cooling
   expect is_close(groups.reynolds, 238952.93) and groups.graetz is none
 
   transfer = flow.transfer(properties, 300.0)
   expect is_close(transfer.coefficient, 18.0) and is_close(transfer.heat_rate, -1800.0)
-  expect transfer.outlet_temperature is none and flow.next_estimate(transfer) == 350.0
+  expect transfer.outlet_temperature is none and flow.next_estimate(air, transfer) == 350.0
 }
 
 test "a wall outside the table has no viscosity, and an inlet outside it has no flow" {

@@ -1,6 +1,6 @@
 // A fluid's table of properties.
 import json { Json }
-import ./units { Kelvin, Positive }
+import ./units { Kelvin, Positive, rounding_at }
 
 // The properties of a fluid at one temperature.
 pub data Properties is Json {
@@ -24,6 +24,24 @@ pub fn Fluid.highest(self) -> Kelvin { @rows[@rows.size - 1].temperature }
 // Whether the temperature is within the table, whose first and last rows count.
 pub spec fn covers(fluid: Fluid, temperature: F64) -> Bool {
   fluid.rows[0].temperature <= temperature <= fluid.rows[fluid.rows.size - 1].temperature
+}
+
+spec fn is_at(temperature: F64, end: F64) -> Bool { (temperature - end).abs() <= 1e-12 * end }
+
+// The mean of two temperatures. If only rounding puts that beyond an end of the table, it's the
+// end.
+pub fn Fluid.halfway(self, a: F64, b: F64) -> F64 {
+  spec plain = (a + b) / 2.0
+  spec first = @rows[0].temperature
+  spec last = @rows[@rows.size - 1].temperature
+  claim if plain < first and is_at(plain, first) { result == first }
+  claim if plain > last and is_at(plain, last) { result == last }
+  claim identical(result, plain)
+    or not covers(self, plain) and (result == first or result == last) and is_at(plain, result)
+
+  mean = (a + b) / 2.0
+  nearest = mean.clamp(@lowest(), @highest())
+  if mean.is_near(nearest, rounding_at(nearest)) { nearest } else { mean }
 }
 
 spec fn is_between(value: F64, a: F64, b: F64) -> Bool { a <= value <= b or b <= value <= a }

@@ -51,8 +51,8 @@ pub data Calculation is Json { outcome: Outcome, rejected: List<Rejection>, roun
 spec fn has_settled(fluid: Fluid, flow: Flow, last: Round, answer: Answer) -> Bool {
   identical(last.conditions, flow.conditions(last.properties))
     and identical(answer.result, flow.transfer(last.properties, answer.result.nusselt))
-    and covers(fluid, flow.next_estimate(answer.result))
-    and (flow.next_estimate(answer.result) - last.properties.temperature).abs() <= 0.0001
+    and covers(fluid, flow.next_estimate(fluid, answer.result))
+    and (flow.next_estimate(fluid, answer.result) - last.properties.temperature).abs() <= 0.0001
 }
 
 spec fn is_read_from(fluid: Fluid, properties: Properties) -> Bool {
@@ -73,11 +73,11 @@ spec fn tries_the_best(library: Library, round: Round) -> Bool {
 }
 
 // Whether the trial's other numbers follow from its Nusselt number and its own round's properties.
-spec fn is_worked_out(flow: Flow, round: Round) -> Bool {
+spec fn is_worked_out(fluid: Fluid, flow: Flow, round: Round) -> Bool {
   trial = round.trial else return true
   transfer = flow.transfer(round.properties, trial.nusselt)
   identical(trial.coefficient, transfer.coefficient)
-    and identical(trial.next_temperature, flow.next_estimate(transfer))
+    and identical(trial.next_temperature, flow.next_estimate(fluid, transfer))
 }
 
 // The trial's estimate, or the table's edge if the estimate is beyond that.
@@ -186,7 +186,7 @@ pub fn solve(fluid: Fluid, library: Library, problem: Problem) -> Calculation {
 
   // The working starts from the first estimate, and goes on only while that moves.
   claim if result.rounds.first() is some(first) {
-    first.properties.temperature == problem.first_estimate()
+    first.properties.temperature == problem.first_estimate(fluid)
   }
 
   claim is_chained(fluid, result.rounds) and result.rounds.size <= 100
@@ -195,7 +195,7 @@ pub fn solve(fluid: Fluid, library: Library, problem: Problem) -> Calculation {
   // Each line of the working is right, and the last one is the answer's.
   claim every round in result.rounds { tries_the_best(library, round) }
   claim if Flow.of(fluid, problem) is some(flow) {
-    every round in result.rounds { is_worked_out(flow, round) }
+    every round in result.rounds { is_worked_out(fluid, flow, round) }
   }
 
   claim if result.outcome is :solved(answer) {
@@ -214,7 +214,7 @@ pub fn solve(fluid: Fluid, library: Library, problem: Problem) -> Calculation {
   }
 
   // Every rejected correlation is listed with a condition that it failed.
-  claim result.rounds.is_empty() == not covers(fluid, problem.first_estimate())
+  claim result.rounds.is_empty() == not covers(fluid, problem.first_estimate(fluid))
   claim if result.rounds.last() is some(last) {
     lists_rejections(library, last.conditions, result.rejected)
   }
@@ -232,16 +232,16 @@ pub fn solve(fluid: Fluid, library: Library, problem: Problem) -> Calculation {
   // The working decides the outcome, so an answer that it reached is never withheld.
   claim match result.rounds.last() {
     some(last) => follows_from(fluid, last, result.outcome)
-    none => reports_outside(fluid, problem.first_estimate(), result.outcome)
+    none => reports_outside(fluid, problem.first_estimate(fluid), result.outcome)
       and result.rejected.is_empty()
   }
 
   flow = Flow.of(fluid, problem) else {
-    outcome = outside_table(fluid, problem.first_estimate())
+    outcome = outside_table(fluid, problem.first_estimate(fluid))
     return Calculation { outcome, rejected: [], rounds: [] }
   }
 
-  var estimate = problem.first_estimate(), rounds = List<Round>()
+  var estimate = problem.first_estimate(fluid), rounds = List<Round>()
   loop {
     // The rounds so far form a chain that hasn't come to rest, and `estimate` is its next link.
     invariant is_chained(fluid, rounds) and every round in rounds { is_moving(fluid, round) }
@@ -249,12 +249,12 @@ pub fn solve(fluid: Fluid, library: Library, problem: Problem) -> Calculation {
     invariant match rounds.last() {
       some(last) => last.trial is some(trial)
         and identical(estimate, next_start(fluid, trial))
-        and rounds[0].properties.temperature == problem.first_estimate()
-      none => identical(estimate, problem.first_estimate())
+        and rounds[0].properties.temperature == problem.first_estimate(fluid)
+      none => identical(estimate, problem.first_estimate(fluid))
     }
 
     properties = fluid.properties_at(estimate) else panic("every estimate is within the table")
-    round = work_round(library, flow, properties)
+    round = work_round(fluid, library, flow, properties)
     rounds.push(round)
 
     trial = round.trial else return conclude(:no_valid_correlation, library, rounds)
@@ -275,10 +275,10 @@ pub fn solve(fluid: Fluid, library: Library, problem: Problem) -> Calculation {
 
 // An early estimate may fall where no correlation is valid, though one is valid at the end, so the
 // nearest stands in until then.
-fn work_round(library: Library, flow: Flow, properties: Properties) -> Round {
+fn work_round(fluid: Fluid, library: Library, flow: Flow, properties: Properties) -> Round {
   claim identical(result.properties, properties)
   claim identical(result.conditions, flow.conditions(properties))
-  claim tries_the_best(library, result) and is_worked_out(flow, result)
+  claim tries_the_best(library, result) and is_worked_out(fluid, flow, result)
 
   conditions = flow.conditions(properties)
   best = selection.best_valid(library, conditions)
@@ -287,18 +287,18 @@ fn work_round(library: Library, flow: Flow, properties: Properties) -> Round {
   Round {
     properties,
     conditions,
-    trial: fit.map(found => try_fit(flow, properties, found, is_valid)),
+    trial: fit.map(found => try_fit(fluid, flow, properties, found, is_valid)),
   }
 }
 
-fn try_fit(flow: Flow, properties: Properties, fit: Fit, is_valid: Bool) -> Trial {
+fn try_fit(fluid: Fluid, flow: Flow, properties: Properties, fit: Fit, is_valid: Bool) -> Trial {
   transfer = flow.transfer(properties, fit.nusselt)
   Trial {
     correlation: fit.name,
     is_valid,
     nusselt: fit.nusselt,
     coefficient: transfer.coefficient,
-    next_temperature: flow.next_estimate(transfer),
+    next_temperature: flow.next_estimate(fluid, transfer),
   }
 }
 
