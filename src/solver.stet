@@ -55,6 +55,17 @@ spec fn has_settled(fluid: Fluid, flow: Flow, last: Round, answer: Answer) -> Bo
     and (flow.next_estimate(fluid, answer.result) - last.properties.temperature).abs() <= 0.0001
 }
 
+// This goes by the answer's own numbers, as a marker would, and not by the solver's estimate.
+spec fn is_at_mean(fluid: Fluid, problem: Problem, last: Round, transfer: Transfer) -> Bool {
+  far_end: F64? = match problem.geometry {
+    :pipe(_) => transfer.outlet_temperature
+    :plate(_) => problem.wall_temperature
+  }
+
+  other = far_end else return false
+  (fluid.halfway(problem.fluid_temperature, other) - last.properties.temperature).abs() <= 0.0001
+}
+
 spec fn is_read_from(fluid: Fluid, properties: Properties) -> Bool {
   identical(fluid.properties_at(properties.temperature), some(properties))
 }
@@ -211,6 +222,11 @@ pub fn solve(fluid: Fluid, library: Library, problem: Problem) -> Calculation {
     result.rounds.last() is some(last)
       and Flow.of(fluid, problem) is some(flow)
       and has_settled(fluid, flow, last, answer)
+  }
+
+  // It has settled at the mean of a pipe's inlet and outlet, or of a plate's fluid and wall.
+  claim if result.outcome is :solved(answer) {
+    result.rounds.last() is some(last) and is_at_mean(fluid, problem, last, answer.result)
   }
 
   // Every rejected correlation is listed with a condition that it failed.
