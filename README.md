@@ -61,12 +61,12 @@ Everything is JSON in SI units, and **temperatures are in kelvin**. An error is 
 **Proved,** of every calculation that the solver returns:
 - **The table.** It gives properties exactly when the temperature is within it, and they're on the straight line between two neighboring rows, apart from rounding. That's where each round's properties come from, and the density and the wall's viscosity in its groups.
 - **The conditions.** Each round's shape, direction and groups are those of the student's problem, at that round's properties.
-- **The working.** It starts at a pipe's inlet or a plate's film temperature. Each later round starts from the estimate that the one before gave, or from the table's edge if that was beyond it. A round tries the least uncertain valid correlation, and on a tie the first by name. It tries an invalid one only if none is valid, and marks it. The trial's Nusselt number is that correlation's, and its coefficient is Nu·k over the pipe's diameter or the plate's length.
+- **The working.** It starts at a pipe's inlet or a plate's film temperature. Each later round starts from the estimate that the one before gave, or from the table's edge if that was beyond it. A round tries the least uncertain valid correlation, and on a tie the first by name. It tries an invalid one only if none is valid, and marks it. It tries nothing only if every correlation is ruled out by more than the bounds of its ranges. The trial's Nusselt number is that correlation's, and its coefficient is Nu·k over the pipe's diameter or the plate's length.
 - **The answer.** It's the last round's trial, with the formula and uncertainty that its correlation has. That correlation is valid at the final conditions: its shape, direction and every range hold, to within a part in 1e12 for rounding.
 - **The final temperature.** An answer's properties are read within 0.0001 K of the mean of a pipe's inlet and outlet, or of a plate's fluid and wall.
 - **The alternatives.** They're all of the other valid correlations, and no others. Each is worked out as the answer is, at the same properties, and its difference is a percentage of the answer's Nusselt number.
 - **The outcome.** There's an answer exactly when the last trial is valid, and the estimate that follows from it is in the table and within 0.0001 K of the one that led to it. `not_settled` comes only after 100 rounds, none of which came to rest. `no_valid_correlation` and `outside_table` come only when they're true.
-- **The rejections.** They're exactly the correlations that are invalid at the final conditions, and each really fails the condition that's listed. (If the first estimate is outside the table, there are no conditions, and none is listed.)
+- **The rejections.** They're exactly the correlations that are invalid at the final conditions, and each really fails the condition that's listed, which is the one that's explained. (If the first estimate is outside the table, there are no conditions, and none is listed.)
 
 It's also proved that no route changes a fluid or a correlation for anyone but an instructor. That takes the server library's word for who is signed in and what its tables do.
 

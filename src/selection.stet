@@ -23,7 +23,8 @@ pub spec fn validly_gives(
     and correlation.nusselt.value(conditions.groups) == nusselt
 }
 
-// Whether just the invalid correlations are listed, each with a condition that it really fails.
+// Whether just the invalid correlations are listed, each with a condition that it really fails
+// and the explanation of that condition.
 pub spec fn lists_rejections(
   library: Library,
   conditions: Conditions,
@@ -33,6 +34,7 @@ pub spec fn lists_rejections(
     library.get(rejection.correlation) is some(correlation)
       and not validity.is_valid(correlation, conditions)
       and validity.really_fails(correlation, conditions, rejection.failed)
+      and rejection.explanation == rejection.failed.explanation()
   })
     and (every name, correlation in library {
       validity.is_valid(correlation, conditions)
@@ -108,12 +110,14 @@ pub spec fn stretches_to(
     and correlation.nusselt.value(conditions.groups) == nusselt
 }
 
+pub spec fn none_stretches(library: Library, conditions: Conditions) -> Bool {
+  every _, correlation in library { not validity.can_stretch(correlation, conditions) }
+}
+
 // The correlation whose ranges are missed by the least, among those that nothing else rules out.
 pub fn nearest_miss(library: Library, conditions: Conditions) -> Fit? {
   claim if result is some(fit) { stretches_to(library, conditions, fit.name, fit.nusselt) }
-  claim if result is none {
-    every _, correlation in library { not validity.can_stretch(correlation, conditions) }
-  }
+  claim if result is none { none_stretches(library, conditions) }
 
   misses = library.filter_map((name, correlation) => {
     (distance, nusselt) = try validity.stretch(correlation, conditions)

@@ -4,8 +4,8 @@ import ./flow { Flow, Problem, Transfer, has_groups_of, has_kind_of }
 import ./fluid { Fluid, Properties, covers, is_within_rows }
 import ./formula { Formula }
 import ./selection {
-  Fit, Library, Rejection, is_preferred, lists_rejections, none_is_valid, stretches_to,
-  validly_gives,
+  Fit, Library, Rejection, is_preferred, lists_rejections, none_is_valid, none_stretches,
+  stretches_to, validly_gives,
 }
 import ./validity { Conditions, Nusselt }
 
@@ -70,8 +70,8 @@ spec fn is_read_from(fluid: Fluid, properties: Properties) -> Bool {
   identical(fluid.properties_at(properties.temperature), some(properties))
 }
 
-// Whether the round tries the preferred valid correlation. Only if none is valid may it try a
-// stand-in, which is marked as one, or nothing.
+// Whether the round tries the preferred valid correlation. Only if none is valid does it try a
+// stand-in, which is marked as one, and only if none can stand in does it try nothing.
 spec fn tries_the_best(library: Library, round: Round) -> Bool {
   match round.trial {
     some(trial) if trial.is_valid => validly_gives(
@@ -79,7 +79,7 @@ spec fn tries_the_best(library: Library, round: Round) -> Bool {
     ) and is_preferred(library, round.conditions, trial.correlation)
     some(trial) => none_is_valid(library, round.conditions)
       and stretches_to(library, round.conditions, trial.correlation, trial.nusselt)
-    none => none_is_valid(library, round.conditions)
+    none => none_is_valid(library, round.conditions) and none_stretches(library, round.conditions)
   }
 }
 
