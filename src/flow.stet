@@ -57,6 +57,7 @@ pub type Flow {
   mass_flux: F64,
   wall_viscosity: F64?,
 }
+  claim 1e-19 <= @mass_flux <= 1e19
 
 // Whether the conditions have the problem's shape, and say what its wall does to its fluid.
 pub spec fn has_kind_of(problem: Problem, conditions: Conditions) -> Bool {
@@ -147,6 +148,8 @@ pub data Transfer is Json {
   outlet_temperature: F64? = none,  // for a pipe
 }
 
+type Fraction = F64 where 0.0 <= it <= 1.0
+
 pub fn Flow.transfer(self, properties: Properties, nusselt: Nusselt) -> Transfer {
   claim result.nusselt == nusselt
   claim (result.outlet_temperature is not none) == (@problem.geometry is :pipe(_))
@@ -154,6 +157,17 @@ pub fn Flow.transfer(self, properties: Properties, nusselt: Nusselt) -> Transfer
     :pipe(pipe) => result.coefficient == nusselt * properties.conductivity / pipe.diameter
     :plate(plate) => result.coefficient == nusselt * properties.conductivity / plate.length
   }
+
+  // Heat never runs from cold to hot, and the fluid never passes the wall's temperature.
+  spec inlet = @problem.fluid_temperature
+  spec wall = @problem.wall_temperature
+  claim if inlet <= wall { result.heat_rate >= 0.0 }
+  claim if wall <= inlet { result.heat_rate <= 0.0 }
+  claim if result.outlet_temperature is some(outlet) {
+    min(inlet, wall) - 1e-9 <= outlet <= max(inlet, wall) + 1e-9
+  }
+
+  claim result.coefficient.is_finite() and result.heat_rate.is_finite()
 
   coefficient = nusselt * properties.conductivity / @problem.geometry.scale()
   difference = @problem.wall_temperature - @problem.fluid_temperature
@@ -168,8 +182,10 @@ pub fn Flow.transfer(self, properties: Properties, nusselt: Nusselt) -> Transfer
       capacity_rate = mass_flow * properties.specific_heat
       transfer_units = coefficient * pi * pipe.diameter * pipe.length / capacity_rate
 
-      // The fluid approaches the wall's temperature exponentially along the pipe.
-      rise = difference * -(-transfer_units).expm1()
+      // The fluid approaches the wall's temperature exponentially along the pipe. The prover can't
+      // follow expm1, so the fraction's range is checked at run time.
+      approach: Fraction = -(-transfer_units).expm1()
+      rise = difference * approach
       Transfer {
         nusselt,
         coefficient,
