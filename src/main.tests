@@ -459,10 +459,15 @@ fn set_up_course(name: Str) -> Customer {
   (instructor, spare) = (log_in(name), log_in(name))
   store_examples(instructor)
   _ = instructor.post("/calculations", heated_water)
+
+  former_id = add_instructor(admin, "former-{name}").text_at("id")
+  former = log_in("former-{name}")
+  expect admin.delete("/instructors/{former_id}").status() == 204
   Customer {
     people: [instructor],
     staff: [admin],
     staff_only: ["/instructors/*"],
+    refused: [(former, "PUT DELETE /fluids/*"), (former, "PUT DELETE /correlations/*")],
     leavers: [(spare, spare.new_request("POST", "/logout", ""))],
   }
 }
@@ -471,4 +476,13 @@ fn set_up_course(name: Str) -> Customer {
 // a panic or gets a 500.
 test "no sequence of requests breaks a rule" (seed: request_search.Seed) with scenarios {
   request_search.run(with_server, seed, set_up_course)
+}
+
+test "only the admin manages accounts, and a removed instructor changes nothing" with scenarios {
+  set_time_limit(5m)
+  access_test.run(with_server, set_up_course, [
+    :shared("/fluids/*"),
+    :shared("/correlations/*"),
+    :shared("/calculations"),
+  ])
 }
