@@ -1,6 +1,9 @@
 # Notes
 
 ## Open questions about the spec
+- **Should there be an answer if a pipe's outlet is beyond the table?** There is, since properties are read at the mean. So the example water, at 1 m/s and 300 K in a 20 mm by 6 m pipe whose wall is at 450 K, leaves at 433 K with no warning, though its table ends at 370 K. The alternative is `outside_table`, which would also refuse sound problems whose table covers only the mean.
+- **Should every correlation be iterated by itself?** The estimate starts at a pipe's inlet and follows one path, so `no_valid_correlation` is about where that path ends. Water at 0.09 m/s and 300 K in a 20 mm by 3 m pipe at 360 K enters laminar and gets no answer, though Gnielinski's correlation alone would settle inside its range, at 4.3 kW. Searching would answer such problems, by calling a flow turbulent that enters laminar, and would give some others two answers.
+- **Should one admin be able to remove another?** None can. Starting with a new `ADMIN_NAME` adds an admin and leaves the old one, so a stolen admin account can't be shut out. The alternative lets a thief remove the rightful admin.
 - **What are a correlation's "stated shapes"?** It could mean the geometry or the form of the formula. A correlation states both: pipe or plate, and a formula in ordinary arithmetic.
 - **Which correlation wins when several are valid?** The one with the smallest stated uncertainty, and on a tie the first by name.
 - **Which temperatures does a student give?** The fluid's (at a pipe's inlet, or far from a plate) and the wall's, which is the same all over. A given heat flux isn't offered.
@@ -20,7 +23,6 @@
 - Properties are interpolated linearly. Only the estimate has to be in the table, and a pipe's inlet, whose density sets the mass flow. A wall outside the table rules out just the correlations that need `mu_over_mu_wall`.
 - In a round where no correlation is valid, the one whose ranges are missed by the least stands in, marked `is_valid: false`. It never gives an answer.
 - An estimate that overshoots the table is moved back to its edge. If it still points outside from there, there's no answer. A mean that's beyond the edge by no more than a part in 1e12 is on it.
-- The estimate starts at a pipe's inlet, and follows one path. Near a change of regime, another correlation might be self-consistent at some other temperature, and that isn't searched for.
 - Alternatives are evaluated at the answer's final conditions, and aren't iterated by themselves.
 - A correlation is rejected if any step of its formula isn't finite, or its Nusselt number is outside 1e-9 to 1e12.
 - If the wall and the fluid are equally warm, no heat flows, and a correlation that's only for heating or cooling is rejected.
