@@ -1,14 +1,7 @@
 # Notes
 
 ## Open questions about the spec
-- **Should there be an answer if a pipe's outlet is beyond the table?** There is, since properties are read at the mean. So the example water, at 1 m/s and 300 K in a 20 mm by 6 m pipe whose wall is at 450 K, leaves at 433 K with no warning, though its table ends at 370 K. The alternative is `outside_table`, which would also refuse sound problems whose table covers only the mean.
-- **Should every correlation be iterated by itself?** The estimate starts at a pipe's inlet and follows one path, so `no_valid_correlation` is about where that path ends. Water at 0.09 m/s and 300 K in a 20 mm by 3 m pipe at 360 K enters laminar and gets no answer, though Gnielinski's correlation alone would settle inside its range, at 4.3 kW. Searching would answer such problems, by calling a flow turbulent that enters laminar, and would give some others two answers.
-- **Should one admin be able to remove another?** None can. Starting with a new `ADMIN_NAME` adds an admin and leaves the old one, so a stolen admin account can't be shut out. The alternative lets a thief remove the rightful admin.
-- **What are a correlation's "stated shapes"?** It could mean the geometry or the form of the formula. A correlation states both: pipe or plate, and a formula in ordinary arithmetic.
-- **Which correlation wins when several are valid?** The one with the smallest stated uncertainty, and on a tie the first by name.
-- **Which temperatures does a student give?** The fluid's (at a pipe's inlet, or far from a plate) and the wall's, which is the same all over. A given heat flux isn't offered.
-- **Which temperature is estimated?** The one at which properties are read, for every correlation alike. In a pipe that's the mean of inlet and outlet. On a plate it's the film temperature, which the problem fixes, so a plate takes one round.
-- **Are students' calculations stored?** No. The service stores tables and correlations, so a student needs no account.
+None.
 
 ## Rules that must always hold
 1. The formula behind my answer is valid at the final conditions, and so is every formula that it's compared with.
@@ -17,15 +10,23 @@
 4. Every rejected formula is listed with a condition that it really failed, and no valid formula is rejected.
 5. Only instructors change the tables and correlations, and what they saved isn't lost.
 6. The working is that of my own problem: each round follows from the one before, and the last gives my answer.
+7. If my fluid, my wall or my answer's outlet is beyond the table, my answer warns me of it, and it warns of nothing that's within the table.
+8. Nobody but the admin that the server was started with can remove an admin, and nobody can remove that one.
 
 ## Other rules
+- The wall has one temperature all over. A given heat flux isn't offered.
+- Every correlation's properties are read at the same estimate: the mean of a pipe's inlet and outlet, or a plate's film temperature. The problem fixes the second, so a plate takes one round.
+- The estimate follows one path from a pipe's inlet, and no correlation is iterated by itself. So a flow that enters laminar and comes to rest in transition gets no answer.
 - A range includes its ends. A group within a part in 1e12 of an end is at that end, so the working may show an `L_over_D` of 9.999999999999998 for a correlation that needs 10.
 - Properties are interpolated linearly. Only the estimate has to be in the table, and a pipe's inlet, whose density sets the mass flow. A wall outside the table rules out just the correlations that need `mu_over_mu_wall`.
 - In a round where no correlation is valid, the one whose ranges are missed by the least stands in, marked `is_valid: false`. It never gives an answer.
 - An estimate that overshoots the table is moved back to its edge. If it still points outside from there, there's no answer. A mean that's beyond the edge by no more than a part in 1e12 is on it.
-- Alternatives are evaluated at the answer's final conditions, and aren't iterated by themselves.
+- An answer is kept even if its fluid, outlet or wall is beyond the table, with a warning for each. A table includes its ends. An outlet within a part in 1e12 of an end is at that end, and the two given temperatures are taken exactly. An alternative's outlet gives no warning.
+- Alternatives are evaluated at the answer's final conditions.
 - A correlation is rejected if any step of its formula isn't finite, or its Nusselt number is outside 1e-9 to 1e12.
 - If the wall and the fluid are equally warm, no heat flows, and a correlation that's only for heating or cooling is rejected.
 - A plate transfers heat on one side. Boiling, freezing and natural convection aren't detected.
-- Instructors share one library: any of them may replace or delete anything, the last save wins, and their work stays when they're removed. An admin is an instructor too, and can't be removed.
+- Instructors share one library: any of them may replace or delete anything, the last save wins, and their work stays when they're removed. An admin is an instructor too.
+- Only the admin whose name is `ADMIN_NAME` at the present start may remove other admins. If it isn't set, or is an ordinary instructor's name, nobody may. A removed admin's tokens and password stop working at once, and the instructors that they added stay.
+- Students' calculations aren't stored, so a student needs no account.
 - Limits: 1,000 fluids of 2 to 1,000 rows, and 200 correlations, each with 1 to 20 ranges and a formula of up to 500 bytes. Temperatures are 1 to 100,000 K, and sizes, speeds and properties 1e-9 to 1e9. A name is 1 to 64 lower-case letters, digits and hyphens, and a path with any other name gets 404.
