@@ -51,10 +51,12 @@ Everything is JSON in SI units, and **temperatures are in kelvin**. An error is 
 
 | Status | Meaning |
 |-|-|
-| `solved` | It has the `correlation`, its `formula` and `uncertainty_percent`, the `result` (`nusselt`, `coefficient`, `heat_rate` into the fluid, and a pipe's `outlet_temperature`), and the other valid correlations as `alternatives`, each with the `difference_percent` of its coefficient |
+| `solved` | It has the `correlation`, its `formula` and `uncertainty_percent`, the `result` (`nusselt`, `coefficient`, `heat_rate` into the fluid, and a pipe's `outlet_temperature`), the other valid correlations as `alternatives`, each with the `difference_percent` of its coefficient, and a list of `warnings`, which may be empty |
 | `not_settled` | The estimate still moved by more than 0.0001 K in round 100, as when the flow flips between laminar and turbulent |
 | `no_valid_correlation` | None is valid at the final conditions |
 | `outside_table` | Properties were needed at a `temperature` beyond the table's `lowest` or `highest` |
+
+**A warning** says that the fluid might boil, condense or freeze at a temperature that's beyond its table, which the answer doesn't allow for. It has `where`, that `temperature`, the table's `lowest` and `highest`, and an `explanation`. They come in the order of `where`: `fluid` (the problem's `fluid_temperature`), `outlet` (the answer's, in a pipe), `wall`.
 
 ## What's proved and what's tested
 

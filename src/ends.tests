@@ -110,3 +110,23 @@ test "an estimate that's at the table's end on paper is inside it, and one just 
     }
   }
 }
+
+test "an outlet that's at the table's end on paper gives no warning, and one just beyond does" (
+  middle: Middle,
+  spread: Spread,
+) {
+  for sign in [1, -1] {
+    wall = typed(middle + sign * spread)
+    problem = Problem {
+      geometry: :pipe(Pipe { diameter: 0.001, length: 100.0 }),
+      speed: 0.01,
+      fluid_temperature: typed(middle - sign * spread),
+      wall_temperature: wall,
+    }
+
+    expect solve_with_table_to(wall, problem).outcome is :solved(at) and at.warnings.is_empty()
+    short = wall * (1.0 - F64(sign) * 2e-12)
+    expect solve_with_table_to(short, problem).outcome is :solved(beyond)
+      and beyond.warnings.map(warning => warning.place) == [:outlet, :wall]
+  }
+}

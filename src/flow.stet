@@ -52,7 +52,7 @@ fn Geometry.scale(self) -> F64 {
 
 // A problem, with the properties that don't depend on the estimate.
 pub type Flow {
-  problem: Problem,
+  pub readonly problem: Problem,
   // In kg/(m²·s). A pipe's is the inlet's: a gas speeds up as it warms, but its mass flow is fixed.
   mass_flux: F64,
   wall_viscosity: F64?,

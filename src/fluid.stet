@@ -39,9 +39,13 @@ pub fn Fluid.halfway(self, a: F64, b: F64) -> F64 {
   claim identical(result, plain)
     or not covers(self, plain) and (result == first or result == last) and is_at(plain, result)
 
-  mean = (a + b) / 2.0
-  nearest = mean.clamp(@lowest(), @highest())
-  if mean.is_near(nearest, rounding_at(nearest)) { nearest } else { mean }
+  @snap_to_end((a + b) / 2.0)
+}
+
+// Moves a temperature that was worked out back to the table's end, if only rounding puts it beyond.
+pub fn Fluid.snap_to_end(self, temperature: F64) -> F64 {
+  nearest = temperature.clamp(@lowest(), @highest())
+  if temperature.is_near(nearest, rounding_at(nearest)) { nearest } else { temperature }
 }
 
 spec fn is_between(value: F64, a: F64, b: F64) -> Bool { a <= value <= b or b <= value <= a }

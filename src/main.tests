@@ -168,11 +168,39 @@ test "a student gets the answer, the working, the comparison and the rejections"
     expect reply.text_at("outcome.correlation") == "gnielinski"
     expect reply.json_at("outcome.result.outlet_temperature").starts_with("327.543")
     expect reply.json_at("outcome.alternatives.0.difference_percent").starts_with("-8.941")
+    expect reply.json_at("outcome.warnings") == "[]"
     expect reply.int_at("rounds.0.properties.density") == 997
     expect reply.json_at("rounds.0.conditions.groups.Re").starts_with("23321.63")
     expect reply.int_at("rejected.size") == 4
     expect reply.json_at("rejected.0")
       == `{"correlation":"dittus-boelter-cooling","failed":{"condition":"direction","needs":"cooling"},"explanation":"It's only for cooling the fluid."}`
+  })
+}
+
+test "an answer warns of temperatures beyond the table, and no other outcome does" with scenarios {
+  with_server(() => {
+    store_examples(log_in("admin"))
+    scalded = heated_water.replace(`"length":3`, `"length":6`).replace(":350", ":450")
+    reply = calculate(scalded)
+    expect reply.int_at("outcome.warnings.size") == 2
+    expect reply.text_at("outcome.warnings.0.where") == "outlet"
+    expect reply.json_at("outcome.warnings.0.temperature")
+      == reply.json_at("outcome.result.outlet_temperature")
+    expect reply.json_at("outcome.warnings.1")
+      == `{"where":"wall","temperature":450,"lowest":280,"highest":370,`
+        + `"explanation":"The wall's temperature is above the table. `
+        + `The fluid might boil, condense or freeze there, which the answer doesn't allow for."}`
+
+    for (problem, status) in [
+      (scalded.replace(":300", ":350"), "outside_table"),
+      (
+        heated_water.replace(`"speed":1`, `"speed":0.09`).replace(":350", ":360"),
+        "no_valid_correlation",
+      ),
+    ] {
+      unsolved = calculate(problem)
+      expect unsolved.text_at("outcome.status") == status and not unsolved.contains("warnings")
+    }
   })
 }
 
@@ -444,7 +472,8 @@ test "a plate's whole reply has the fields that README.md names" with scenarios 
       == `{"status":"solved","correlation":"a","formula":"100","uncertainty_percent":5,`
         + `"result":{"nusselt":100,"coefficient":150,"heat_rate":-30000},`
         + `"alternatives":[{"correlation":"b",`
-        + `"result":{"nusselt":150,"coefficient":225,"heat_rate":-45000},"difference_percent":50}]}`
+        + `"result":{"nusselt":150,"coefficient":225,"heat_rate":-45000},"difference_percent":50}],`
+        + `"warnings":[]}`
     expect reply.json_at("rounds")
       == `[{"properties":`
         + row.replace("T", "310")

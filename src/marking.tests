@@ -59,6 +59,7 @@ fn mark_answer(case: Case, temperature: F64, valid: [Candidate], answer: Answer)
   expect answer.correlation == best.name and "{answer.formula}" == "{best.correlation.nusselt}"
   expect answer.uncertainty_percent == best.correlation.uncertainty_percent
   mark_result(case, temperature, best.nusselt, answer.result)
+  mark_warnings(case, answer)
 
   expect answer.alternatives.size == valid.size - 1
   for other in valid[1..] {
@@ -67,6 +68,16 @@ fn mark_answer(case: Case, temperature: F64, valid: [Candidate], answer: Answer)
     mark_result(case, temperature, other.nusselt, listed.result)
     ratio = listed.result.coefficient / answer.result.coefficient
     expect listed.difference_percent.is_near(100.0 * ratio - 100.0, 1e-9 * (1.0 + ratio))
+  }
+}
+
+fn mark_warnings(case: Case, answer: Answer) {
+  expect answer.warnings.map(warning => (Text(warning.place.name), warning.temperature))
+    == case.beyond_table(answer.result.outlet_temperature)
+  for warning in answer.warnings {
+    expect warning.explanation.cut_text(" is ").0.contains(warning.place.name)
+    expect warning.explanation.contains("above") == (warning.temperature > warning.highest)
+    expect warning.explanation.contains("below") == (warning.temperature < warning.lowest)
   }
 }
 

@@ -114,6 +114,21 @@ fn Case.candidate(self, entry: Entry, groups: Values) -> Candidate? {
   if 1e-9 <= nusselt <= 1e12 { Candidate { name, correlation, nusselt, miss } } else { none }
 }
 
+// The name and value of each temperature that an answer with this outlet has to warn of.
+pub fn Case.beyond_table(self, outlet: F64?) -> List<(Text, F64)> {
+  (first, last) = (@fluid.rows[0].temperature, @fluid.rows[@fluid.rows.size - 1].temperature)
+  candidates: List<(Text, F64?, F64)> = [
+    ("fluid", @problem.fluid_temperature, 0.0),
+    ("outlet", outlet, 1e-12),
+    ("wall", @problem.wall_temperature, 0.0),
+  ]
+
+  candidates.filter_map(((name, given, slack)) => {
+    value = try given
+    if value < first * (1.0 - slack) or value > last * (1.0 + slack) { (name, value) } else { none }
+  })
+}
+
 pub data Heat { coefficient: F64, rate: F64, outlet: F64?, next_temperature: F64 }
 
 pub fn Case.heat(self, temperature: F64, nusselt: F64) -> Heat {

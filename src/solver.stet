@@ -8,6 +8,7 @@ import ./selection {
   stretches_to, validly_gives,
 }
 import ./validity { Conditions, Nusselt }
+import ./warnings { Warning }
 
 const tolerance = 0.0001  // kelvin
 const max_rounds = 100
@@ -30,6 +31,7 @@ pub data Answer {
   uncertainty_percent: F64,
   result: Transfer,
   alternatives: List<Alternative>,
+  warnings: List<Warning>,
 }
 
 // What another valid correlation gives at the same final conditions. The difference is that of its
@@ -332,12 +334,14 @@ fn outcome_at_rest(
   }
 
   chosen = library[trial.correlation]
+  transfer = flow.transfer(last.properties, trial.nusselt)
   :solved(Answer {
     correlation: trial.correlation,
     formula: chosen.nusselt,
     uncertainty_percent: chosen.uncertainty_percent,
-    result: flow.transfer(last.properties, trial.nusselt),
+    result: transfer,
     alternatives: alternatives(library, flow, last, trial),
+    warnings: warnings.list(fluid, flow.problem, transfer.outlet_temperature),
   })
 }
 

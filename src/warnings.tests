@@ -1,0 +1,74 @@
+import ./flow { Geometry, Pipe, Plate }
+import ./samples
+import ./solver { Answer }
+
+fn pipe(length: F64) -> Geometry { :pipe(Pipe { diameter: 0.02, length }) }
+
+const plate = Geometry.plate(Plate { length: 0.5, width: 2.0 })
+
+fn answer_to(fluid: Fluid, geometry: Geometry, speed: F64, from: F64, wall: F64) -> Answer {
+  problem = Problem { geometry, speed, fluid_temperature: from, wall_temperature: wall }
+  :solved(answer) =
+    solver.solve(fluid, samples.library(), problem).outcome else panic("there's no answer")
+  answer
+}
+
+// Each warning's place and temperature, and which side of the table it's explained as being on.
+fn summaries(warnings: [Warning]) -> List<Text> {
+  warnings.map(warning => {
+    side = ["above", "below"].filter(word => warning.explanation.contains(word)).join(" and ")
+    "{warning.place.name} {warning.temperature.to_fixed(2)} {side}"
+  })
+}
+
+fn kilowatts(answer: Answer) -> Text { (answer.result.heat_rate / 1_000.0).to_fixed(2) }
+
+test "water that's heated beyond its table is warned of at the outlet and the wall" {
+  answer = answer_to(samples.water(), pipe(6.0), speed: 1.0, from: 300.0, wall: 450.0)
+  expect answer.correlation == "gnielinski" and kilowatts(answer) == "175.70"
+  expect summaries(answer.warnings) == ["outlet 433.23 above", "wall 450.00 above"]
+  expect answer.warnings.all(warning => warning.lowest == 280.0 and warning.highest == 370.0)
+}
+
+test "so is water that's cooled beyond it" {
+  answer = answer_to(samples.water(), pipe(10.0), speed: 1.0, from: 340.0, wall: 250.0)
+  expect kilowatts(answer) == "-104.19"
+  expect summaries(answer.warnings) == ["outlet 258.95 below", "wall 250.00 below"]
+}
+
+test "an alternative's outlet gives no warning" {
+  answer = answer_to(samples.air(), pipe(1.45), speed: 20.0, from: 300.0, wall: 600.0)
+  expect answer.correlation == "gnielinski"
+  expect answer.result.outlet_temperature?.to_fixed(2) == "496.85"
+  other = answer.alternatives.first_where(found => found.correlation == "dittus-boelter-heating")
+  expect other?.result.outlet_temperature?.to_fixed(2) == "504.66"
+  expect summaries(answer.warnings) == ["wall 600.00 above"]
+}
+
+test "a plate is warned of its fluid and its wall, unless they're at the table's ends" {
+  cases: List<(F64, F64, Text, List<Text>)> = [
+    (260.0, 340.0, "63.28", ["fluid 260.00 below"]),
+    (200.0, 500.0, "432.15", ["fluid 200.00 below", "wall 500.00 above"]),
+    (280.0, 370.0, "79.28", []),
+  ]
+
+  for (from, wall, heat_rate, expected) in cases {
+    answer = answer_to(samples.water(), plate, speed: 0.5, from: from, wall: wall)
+    expect kilowatts(answer) == heat_rate and summaries(answer.warnings) == expected
+  }
+}
+
+test "an outlet that reaches the table's end gives no warning" {
+  answer = answer_to(samples.water(), pipe(1_000.0), speed: 1.0, from: 300.0, wall: 370.0)
+  expect answer.result.outlet_temperature == 370.0 and answer.warnings.is_empty()
+}
+
+test "only an outlet is allowed rounding, and only a part in 1e12" {
+  (end, outward) = each((280.0, -1.0), (370.0, 1.0))
+  (near, beyond) = (end * (1.0 + outward * 0.9e-12), end * (1.0 + outward * 1.1e-12))
+  next = end.nextafter(end + outward)
+  problem = samples.pipe_problem(speed: 1.0, inlet: next, wall: next)
+  expect list(samples.water(), problem, near).map(warning => warning.place) == [:fluid, :wall]
+  expect list(samples.water(), problem, beyond).map(warning => (warning.place, warning.temperature))
+    == [(:fluid, next), (:outlet, beyond), (:wall, next)]
+}
