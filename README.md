@@ -23,6 +23,16 @@ Then heat some water in a pipe:
 
 That chooses Gnielinski's correlation and gives 36.05 kW, with the outlet at 327.5 K. Dittus-Boelter's coefficient is 8.9% lower, Sieder-Tate's is 5.2% higher, and four correlations are rejected.
 
+### Taking back a stolen admin account
+
+1. Restart the server on the same data, with a new `ADMIN_PASSWORD` and an `ADMIN_NAME` that no account has ever had. That adds an admin. A name that's taken adds nobody, and the thief may have given an obvious one to an instructor, so if you can't log in, restart with another.
+2. Log in as the new admin, and find the stolen account's `id` in `GET /instructors`.
+3. Send `DELETE /instructors/:id`. That account's tokens and password stop working at once.
+4. Now look over `GET /instructors` again, and remove everyone whom you don't know. The instructors that the thief added stay, and can still delete the library. The thief could also have replaced an instructor with one of the same name, so remove and add again any whose owner can't log in.
+5. Check the fluids and correlations, since what the thief saved or deleted stays that way.
+
+Keep the new `ADMIN_NAME` for later starts. The old one won't bring its account back.
+
 ## The API
 
 Everything is JSON in SI units, and **temperatures are in kelvin**. An error is `{"error", "message"}`.
@@ -35,7 +45,7 @@ Everything is JSON in SI units, and **temperatures are in kelvin**. An error is 
 | `PUT`, `DELETE` on the same | instructors | Saves or deletes one |
 | `POST /login` | anyone | Takes `name` and `password`, and returns a bearer `token` |
 | `POST /logout`, `PUT /me/password` | instructors | The second takes `old_password` and `new_password` |
-| `GET`, `POST /instructors`, `DELETE /instructors/:id` | the admin | `POST` takes `name` and `password` |
+| `GET`, `POST /instructors`, `DELETE /instructors/:id` | admins | `POST` takes `name` and `password`. Only the admin that `ADMIN_NAME` names at the present start can remove an admin, and nobody can remove that one (403) |
 | `GET /healthz` | anyone | Says whether it's up |
 
 **A fluid** has `rows` in order of rising `temperature`, each with `density`, dynamic `viscosity`, `conductivity` and `specific_heat`. See examples/fluids.

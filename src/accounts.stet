@@ -1,13 +1,23 @@
-// Instructors' accounts, which the admin adds and removes. Students don't need one.
+// Instructors' accounts, which admins add and remove. Students don't need one.
 import error
 import json { Json }
+import settings
 import server/account { Password }
 import server/http { Anyone, Created, NoLimit, Reply, Request, Response, SignedIn }
-import server/members
+import server/members { Member }
 import server/verbs { HasRole, Verbs }
 import ./state { admin_role, database, instructor_role }
 
 type Admin = HasRole<Text, admin_role>
+
+// The account that ADMIN_NAME names at this start, if any. It isn't saved, so whoever runs the
+// server can always name another.
+pub data StartedWith { id: Text? }
+
+pub fn find_started_with() -> StartedWith {
+  name = settings.text("ADMIN_NAME") else return StartedWith { id: none }
+  StartedWith { id: database.members().by_name(name)?.id }
+}
 
 pub fn add_routes(edit router: http.Router<Text>) {
   router.write("POST /logout", log_out)
@@ -65,11 +75,18 @@ fn add_instructor(admin: Admin, request: Request, new: NewInstructor) -> Respons
   })
 }
 
-// What the instructor saved stays, since it's shared.
+fn may_remove(admin_id: Text, member: Member, started_with: StartedWith) -> Bool {
+  member.role < admin_role or started_with.id == admin_id and member.id != admin_id
+}
+
+// What the instructor saved stays, since it's shared. So do the instructors that an admin added.
 fn remove_instructor(admin: Admin, request: Request, id: Str) -> Response {
   database.write(request, admin.caller, (_, tx) => {
     member = error.found(tx.members.get(id))
-    if member.role >= admin_role { fail error.forbidden("an admin can't be removed") }
+    if not may_remove(admin.caller.id, member, settings.Given<StartedWith>.get()) {
+      fail error.forbidden("only the admin that the server was started with removes other admins")
+    }
+
     members.remove_account(edit tx, id, members.allowed_by_app(), database)
     http.empty(204)
   })

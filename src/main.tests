@@ -94,6 +94,142 @@ test "only the admin adds and removes instructors, whose work stays" with scenar
   })
 }
 
+// Restarts the server on the same data. If the name is new, that adds an admin.
+fn restart_as(name: Str) {
+  start(["ADMIN_NAME={name}", "ADMIN_PASSWORD={name} password"])
+}
+
+// The path of each account that this admin sees, by its name.
+fn account_paths(admin: TestClient) -> Map<Text, Text> {
+  listed = admin.get("/instructors")
+  Map.of_pairs(
+    List.filled_by(
+      listed.int_at("instructors.size"),
+      i => (
+        listed.text_at("instructors.{i}.name"),
+        Text("/instructors/" + listed.text_at("instructors.{i}.id")),
+      ),
+    )
+  )
+}
+
+const change_to_stolen = `{"old_password":"admin password","new_password":"stolen password"}`
+
+fn log_in_as_thief() -> Reply {
+  anonymous().post("/login", "name=admin&password=stolen+password", :form)
+}
+
+test "the admin that the server was started with shuts out a stolen one for good" with scenarios {
+  with_server(() => {
+    admin = log_in("admin")
+    expect admin.put("/fluids/air", samples.air_json).status() == 201
+    expect add_instructor(admin, "pat").status() == 201
+    thief = as_user("admin").with_login(admin.put("/me/password", change_to_stolen))
+
+    restart_as("second")
+    (second, pat) = (log_in("second"), log_in("pat"))
+    paths = account_paths(second)
+    for (client, name) in [
+      (thief, "second"),
+      (thief, "admin"),
+      (pat, "admin"),
+      (second, "second"),
+    ] {
+      expect client.delete(paths[name]).status() == 403
+    }
+
+    expect account_paths(thief) == paths and log_in_as_thief().status() == 200
+    expect second.delete(paths["admin"]).status() == 204
+    expect thief.delete("/fluids/air").status() == 401 and log_in_as_thief().status() == 401
+
+    // Not even the first settings bring the account back.
+    for name in ["second", "admin"] {
+      restart_as(name)
+      expect thief.delete("/fluids/air").status() == 401 and log_in_as_thief().status() == 401
+      expect account_paths(second).keys() == ["pat", "second"]
+      expect log_in("pat").get("/fluids/air").status() == 200
+    }
+  })
+}
+
+test "nobody removes an admin unless ADMIN_NAME is an admin's name" with scenarios {
+  with_server(() => {
+    _ = add_instructor(log_in("admin"), "pat")
+    restart_as("second")
+    (admin, second, pat) = (log_in("admin"), log_in("second"), log_in("pat"))
+    paths = account_paths(admin)
+
+    // A scene can't unset a variable, so test/admins.stet tries that.
+    for name in ["", "pat"] {
+      restart_as(name)
+      for client in [admin, second, pat] {
+        expect client.delete(paths["admin"]).status() == 403
+        expect client.delete(paths["second"]).status() == 403
+      }
+    }
+
+    expect account_paths(second) == paths
+    expect each(admin, second).delete(paths["pat"]).status() == 204
+  })
+}
+
+test "the right to remove admins goes by the present start, and ignores the name's case"
+    with scenarios {
+  with_server(() => {
+    restart_as("second")
+    restart_as("ADMIN")
+    (admin, second) = (log_in("admin"), log_in("second"))
+    paths = account_paths(admin)
+    expect paths.keys() == ["admin", "second"]
+    expect second.delete(paths["admin"]).status() == 403
+
+    // An admin without that right still manages instructors.
+    id = add_instructor(second, "ann").text_at("id")
+    expect second.delete("/instructors/{id}").status() == 204
+    expect admin.delete(paths["second"]).status() == 204
+  })
+}
+
+test "a thief who acts while being removed is told what was done, and keeps no way in"
+    with scenarios {
+  with_server(() => {
+    restart_as("second")
+    (thief, second) = (log_in("admin"), log_in("second"))
+    paths = account_paths(second)
+    replies = simulate(only: [], () => tasks.map_index(4, i => match i {
+      0 => second.delete(paths["admin"])
+      1 => thief.delete(paths["second"])
+      2 => add_instructor(thief, "mole")
+      else => thief.put("/me/password", change_to_stolen)
+    }))
+
+    expect replies[0].status() == 204 and replies[1].status() is 401 | 403
+    left = account_paths(second)
+    expect left.has("second") and not left.has("admin")
+    expect replies[2].status() == if left.has("mole") { 201 } else { 401 }
+    expect thief.get("/instructors").status() == 401 and log_in_as_thief().status() == 401
+    if replies[3].status() == 200 {
+      expect as_user("admin").with_login(replies[3]).get("/instructors").status() == 401
+    }
+  })
+}
+
+test "whatever fails, an admin's removal is all or nothing, and lasts if acknowledged"
+    with scenarios {
+  with_server(() => {
+    restart_as("second")
+    (thief, second) = (log_in("admin"), log_in("second"))
+    path = account_paths(second)["admin"]
+    removal = simulate(() => second.delete(path))
+    power_loss()
+    start([])
+
+    is_listed = account_paths(second).has("admin")
+    expect thief.get("/instructors").status() == if is_listed { 200 } else { 401 }
+    if removal.end is :status(204) { expect not is_listed }
+  })
+}
+
 test "a new password and logging out each end a session" with scenarios {
   with_server(() => {
     admin = log_in("admin")
