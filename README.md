@@ -78,17 +78,20 @@ Everything is JSON in SI units, and **temperatures are in kelvin**. An error is 
 - **The final temperature.** An answer's properties are read within 0.0001 K of the mean of a pipe's inlet and outlet, or of a plate's fluid and wall.
 - **The heat's direction.** Heat never runs from cold to hot, the coefficient and the heat rate are finite, and a pipe's outlet is between its inlet and its wall, to within 1e-9 K. For a pipe, that rests on a check on every call that the fraction 1 − e^(−NTU) is from 0 to 1.
 - **The alternatives.** They're all of the other valid correlations, and no others. Each is worked out as the answer is, at the same properties, and its difference is a percentage of the answer's Nusselt number.
+- **The warnings.** An answer has one for each of its fluid, outlet and wall that's beyond the table, in that order, and no others. Each gives that temperature and the table's ends. An outlet within a part in 1e12 of an end is at that end.
 - **The outcome.** There's an answer exactly when the last trial is valid, and the estimate that follows from it is in the table and within 0.0001 K of the one that led to it. `not_settled` comes only after 100 rounds, none of which came to rest. `no_valid_correlation` comes only when none is valid in the last round, though one might be at another temperature. `outside_table` comes only when the first estimate, or the one that the last round gave, is beyond the table.
 - **The rejections.** They're exactly the correlations that are invalid at the final conditions, and each really fails the condition that's listed, which is the one that's explained. (If the first estimate is outside the table, there are no conditions, and none is listed.)
 
 It's also proved that no route changes a fluid or a correlation for anyone but an instructor. That takes the server library's word for who is signed in and what its tables do.
 
+Likewise, an admin is removed only by the account that the server noted at its start, and never if they are that account. That it's the one that `ADMIN_NAME` names, that it does get to remove the others, and that they're then shut out are only tested.
+
 **Only tested,** where those proofs stop:
 - **The heat balance:** how large the heat rate is, and how far the outlet gets toward the wall's temperature. The proofs say which properties and Nusselt number go into it, and not that it's the right physics. Every round and result of drawn problems is compared with a separate textbook model (src/marking.tests). They're pipes and plates of many sizes, in water, air and made-up fluids, with made-up correlations among the examples.
 - **Formulas.** The proofs take a formula's value, and the groups that it uses, as given. Parsing and evaluating are tested on fixed and drawn formulas. That a symbol such as `Pe`, in a formula or a range, reads the group of that name is only tested too.
 - **Rounding:** that a part in 1e12 is enough for a problem that's exactly at the end of a range or a table on paper (src/ends.tests).
-- **The rest of a calculation:** that ordinary problems do settle, that extreme ones give finite groups and no panic, that the stand-in is the nearest miss, that no correlation is listed twice, that the failed condition is the first, and the explanations' wording.
-- **The server:** that the solver is given the student's problem and what's stored now, and that its result is what's sent. Likewise the other routes and their JSON, who may manage accounts, and that saves and deletes survive crashes and races.
+- **The rest of a calculation:** that ordinary problems do settle, that extreme ones give finite groups and no panic, that the stand-in is the nearest miss, that no correlation is listed twice, that the failed condition is the first, and the explanations' wording, including whether a warning says above or below.
+- **The server:** that the solver is given the student's problem and what's stored now, and that its result is what's sent. Likewise the other routes and their JSON, who may manage ordinary instructors, and that saves and deletes survive crashes and races.
 
 Nothing checks the example tables and correlations against their sources. Hausen's assumes that the velocity profile is already developed at the inlet, which a problem has no way to say.
 

@@ -4,9 +4,10 @@ import json { Json }
 import settings
 import server/account { Password }
 import server/http { Anyone, Created, NoLimit, Reply, Request, Response, SignedIn }
-import server/members { Member }
+import server/members
+import server/saved_state { Database, Tx }
 import server/verbs { HasRole, Verbs }
-import ./state { admin_role, database, instructor_role }
+import ./state { State, admin_role, database, instructor_role }
 
 type Admin = HasRole<Text, admin_role>
 
@@ -75,19 +76,34 @@ fn add_instructor(admin: Admin, request: Request, new: NewInstructor) -> Respons
   })
 }
 
-fn may_remove(admin_id: Text, member: Member, started_with: StartedWith) -> Bool {
-  member.role < admin_role or started_with.id == admin_id and member.id != admin_id
-}
-
 // What the instructor saved stays, since it's shared. So do the instructors that an admin added.
 fn remove_instructor(admin: Admin, request: Request, id: Str) -> Response {
   database.write(request, admin.caller, (_, tx) => {
-    member = error.found(tx.members.get(id))
-    if not may_remove(admin.caller.id, member, settings.Given<StartedWith>.get()) {
-      fail error.forbidden("only the admin that the server was started with removes other admins")
-    }
-
-    members.remove_account(edit tx, id, members.allowed_by_app(), database)
+    remove(edit tx, id, settings.Given<StartedWith>.get())
     http.empty(204)
   })
+}
+
+fn remove(edit tx: Tx, id: Str, started_with: StartedWith) {
+  spec caller = (old tx).caller_id
+  spec target = (old tx).members.get(id)
+
+  // Nobody but the admin that the server was started with removes an admin.
+  claim before members.remove_account<Database<State>>(_, removed, _, _) {
+    removed == id
+      and target is some(found)
+      and (found.role < admin_role or started_with.id == caller)
+  }
+
+  // Nobody removes that one.
+  claim if started_with.id == id and target?.role == admin_role {
+    members.remove_account never called
+  }
+
+  member = error.found(tx.members.get(id))
+  if member.role >= admin_role and (started_with.id != tx.caller_id or id == tx.caller_id) {
+    fail error.forbidden("only the admin that the server was started with removes other admins")
+  }
+
+  members.remove_account(edit tx, id, members.allowed_by_app(), database)
 }

@@ -26,7 +26,7 @@ pub spec fn covers(fluid: Fluid, temperature: F64) -> Bool {
   fluid.rows[0].temperature <= temperature <= fluid.rows[fluid.rows.size - 1].temperature
 }
 
-spec fn is_at(temperature: F64, end: F64) -> Bool { (temperature - end).abs() <= 1e-12 * end }
+pub spec fn is_at(temperature: F64, end: F64) -> Bool { (temperature - end).abs() <= 1e-12 * end }
 
 // The mean of two temperatures. If only rounding puts that beyond an end of the table, it's the
 // end.

@@ -14,6 +14,9 @@ import ./calculations
 import ./catalog
 import ./state { admin_role, database, instructor_role }
 
+// `accounts.remove` proves who may remove an admin, and no route has a way around it.
+claim never uses members.remove_account except [accounts.remove]
+
 fn add_routes(edit router: http.Router<Text>) {
   accounts.add_routes(edit router)
   calculations.add_routes(edit router)

@@ -8,7 +8,7 @@ import ./selection {
   stretches_to, validly_gives,
 }
 import ./validity { Conditions, Nusselt }
-import ./warnings { Warning }
+import ./warnings { Warning, covers_all, lists_warnings }
 
 const tolerance = 0.0001  // kelvin
 const max_rounds = 100
@@ -185,6 +185,16 @@ pub fn solve(fluid: Fluid, library: Library, problem: Problem) -> Calculation {
       and every other in answer.alternatives {
         is_compared(flow, last, answer.result.nusselt, other)
       }
+  }
+
+  // It warns of just those of its temperatures that are beyond the table.
+  claim if result.outcome is :solved(answer) {
+    lists_warnings(fluid, problem, answer.result.outlet_temperature, answer.warnings)
+  }
+
+  // So a student who gets no warning can take it that the table covers their whole problem.
+  claim if result.outcome is :solved(answer) and answer.warnings.is_empty() {
+    covers_all(fluid, problem, answer.result.outlet_temperature)
   }
 
   // The table is never extrapolated.

@@ -2,7 +2,7 @@
 // stands, since properties are read only at the mean.
 import json { Json }
 import ./flow { Problem }
-import ./fluid { Fluid }
+import ./fluid { Fluid, covers, is_at }
 
 pub table Place | description: Str {
   fluid         | "The fluid's temperature"
@@ -13,8 +13,56 @@ pub table Place | description: Str {
 pub data Warning { place: Place, temperature: F64, lowest: F64, highest: F64, explanation: Text }
 pub Warning is Json { place as "where" }
 
+// Whether this temperature, at this place, calls for a warning.
+spec fn is_beyond(fluid: Fluid, place: Place, temperature: F64) -> Bool {
+  (first, last) = (fluid.rows[0].temperature, fluid.rows[fluid.rows.size - 1].temperature)
+  end = if temperature < first { first } else { last }
+  not covers(fluid, temperature) and not (place is :outlet and is_at(temperature, end))
+}
+
+spec fn temperature_at(place: Place, problem: Problem, outlet: F64?) -> F64? {
+  match place {
+    :fluid => problem.fluid_temperature
+    :outlet => outlet
+    :wall => problem.wall_temperature
+  }
+}
+
+// Whether just the temperatures that are beyond the table are listed, once each and in order.
+pub spec fn lists_warnings(
+  fluid: Fluid,
+  problem: Problem,
+  outlet: F64?,
+  listed: [Warning],
+) -> Bool {
+  opaque
+  (every warning in listed {
+    identical(temperature_at(warning.place, problem, outlet), some(warning.temperature))
+      and is_beyond(fluid, warning.place, warning.temperature)
+      and warning.lowest == fluid.rows[0].temperature
+      and warning.highest == fluid.rows[fluid.rows.size - 1].temperature
+  })
+    and (every place: Place {
+      if temperature_at(place, problem, outlet) is some(value) and is_beyond(fluid, place, value) {
+        any warning in listed { warning.place == place }
+      }
+    })
+    and (every i in 1..listed.size { Int(listed[i - 1].place) < Int(listed[i].place) })
+}
+
+// Whether the table covers them all, give or take a microkelvin at the outlet.
+pub spec fn covers_all(fluid: Fluid, problem: Problem, outlet: F64?) -> Bool {
+  opaque
+  covers(fluid, problem.fluid_temperature)
+    and covers(fluid, problem.wall_temperature)
+    and if outlet is some(value) { fluid.lowest() - 1e-6 <= value <= fluid.highest() + 1e-6 }
+}
+
 // Only a pipe has an outlet.
 pub fn list(fluid: Fluid, problem: Problem, outlet: F64?) -> List<Warning> {
+  claim lists_warnings(fluid, problem, outlet, result)
+  claim if result.is_empty() { covers_all(fluid, problem, outlet) }
+
   var found = List<Warning>()
   if not is_within(fluid, problem.fluid_temperature) {
     found.push(warn(fluid, :fluid, problem.fluid_temperature))
