@@ -5,6 +5,12 @@ import ./groups { Group }
 
 pub type Shape = pipe | plate
 
+// What's the same all over a problem's wall.
+pub type WallKind = temperature | flux
+
+// The walls that a correlation is for.
+pub type Walls = temperature | flux | either
+
 // What the wall does to the fluid.
 pub type Direction = heating | cooling
 
@@ -18,6 +24,7 @@ pub type Percent = F64 where 0.0 <= it <= 100.0, "must be 0 to 100"
 
 pub data Correlation is Json {
   shape: Shape,
+  wall: Walls = :temperature,
   nusselt: Formula,  // the mean over the whole wall
   ranges: Ranges,
   only_when: Direction? = none,

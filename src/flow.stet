@@ -125,7 +125,7 @@ pub fn Flow.conditions(self, properties: Properties) -> Conditions {
   common = Groups { reynolds, prandtl, peclet: reynolds * prandtl }
   direction = @problem.direction()
   match @problem.geometry {
-    :plate(_) => Conditions { shape: :plate, direction, groups: common }
+    :plate(_) => Conditions { shape: :plate, wall: :temperature, direction, groups: common }
     :pipe(pipe) => {
       length_ratio = pipe.length / pipe.diameter
       groups = Groups {
@@ -135,7 +135,7 @@ pub fn Flow.conditions(self, properties: Properties) -> Conditions {
         viscosity_ratio: @wall_viscosity.map(at_wall => properties.viscosity / at_wall),
       }
 
-      Conditions { shape: :pipe, direction, groups }
+      Conditions { shape: :pipe, wall: :temperature, direction, groups }
     }
   }
 }

@@ -13,8 +13,8 @@ fn is_close(found: F64?, expected: F64) -> Bool {
 test "a pipe keeps its inlet's mass flow, and warms toward the wall" {
   problem = samples.pipe_problem(speed: 1.0, inlet: 300.0, wall: 350.0)
   (flow, properties) = flow_and_properties(samples.water(), problem, 310.0)
-  Conditions { shape, direction, groups } = flow.conditions(properties)
-  expect shape == :pipe and direction == :heating
+  Conditions { shape, wall, direction, groups } = flow.conditions(properties)
+  expect shape == :pipe and wall == :temperature and direction == :heating
   expect is_close(groups.reynolds, 28690.647) and is_close(groups.prandtl, 4.623742)
   expect is_close(groups.peclet, 132658.15) and is_close(groups.graetz, 884.38769)
   expect is_close(groups.length_ratio, 150.0) and is_close(groups.viscosity_ratio, 695.0 / 365.0)
@@ -30,8 +30,8 @@ test "a plate's properties are read at the film temperature" {
   problem = Problem { geometry, speed: 10.0, fluid_temperature: 400.0, wall_temperature: 300.0 }
   air = samples.air()
   (flow, properties) = flow_and_properties(air, problem, problem.first_estimate(air))
-  Conditions { shape, direction, groups } = flow.conditions(properties)
-  expect shape == :plate and direction == :cooling
+  Conditions { shape, wall, direction, groups } = flow.conditions(properties)
+  expect shape == :plate and wall == :temperature and direction == :cooling
   expect is_close(groups.reynolds, 238952.93) and groups.graetz is none
 
   transfer = flow.transfer(properties, 300.0)

@@ -268,6 +268,7 @@ test "a correlation that makes no sense is refused, with the reason" with scenar
     admin = log_in("admin")
     good = `{"shape":"plate","nusselt":"Re^0.5","ranges":[{"group":"Pr","min":2}],"uncertainty_percent":5}`
     expect admin.put("/correlations/a", good).status() == 201
+    expect admin.get("/correlations/a").text_at("wall") == "temperature"
     for (part, replacement, reason) in [
       ("Re^0.5", "2 Re", "parentheses"),
       ("Re^0.5", "Gz", "for a plate"),
@@ -278,6 +279,7 @@ test "a correlation that makes no sense is refused, with the reason" with scenar
       (`"min":2`, `"minimum":2`, "minimum"),
       (`{"group":"Pr","min":2}`, "", "1 to 20 ranges"),
       (":5", ":-5", "0 to 100"),
+      (":5", `:5,"wall":"both"`, "wall"),
     ] {
       reply = admin.put("/correlations/a", good.replace(part, replacement))
       expect reply.status() == 400 and reply.contains(reason)
@@ -613,7 +615,8 @@ test "a plate's whole reply has the fields that README.md names" with scenarios 
     expect reply.json_at("rounds")
       == `[{"properties":`
         + row.replace("T", "310")
-        + `,"conditions":{"shape":"plate","direction":"cooling","groups":{"Re":32,"Pr":2,"Pe":64}},`
+        + `,"conditions":{"shape":"plate","wall":"temperature","direction":"cooling",`
+        + `"groups":{"Re":32,"Pr":2,"Pe":64}},`
         + `"trial":{"correlation":"a","is_valid":true,"nusselt":100,"coefficient":150,"next_temperature":310}}]`
   })
 }

@@ -38,7 +38,7 @@ pub fn pipe_problem(speed: Positive, inlet: Kelvin, wall: Kelvin) -> Problem {
 
 pub fn heated_pipe(reynolds: F64) -> Conditions {
   groups = Groups { reynolds, prandtl: 1.0, peclet: reynolds, length_ratio: 50.0 }
-  Conditions { shape: :pipe, direction: :heating, groups }
+  Conditions { shape: :pipe, wall: :temperature, direction: :heating, groups }
 }
 
 pub fn library(names: [Text] = correlation_names()) -> Library {

@@ -1,12 +1,12 @@
 // Whether a correlation applies to a flow, and if it doesn't, why not.
 import json { Json }
-import ./correlation { Correlation, Direction, Range, Shape }
+import ./correlation { Correlation, Direction, Range, Shape, WallKind }
 import ./groups { Group, Groups }
 import ./units { rounding_at }
 
 // All that a correlation is judged by. There's no direction if the wall and the fluid are equally
 // warm.
-pub data Conditions is Json { shape: Shape, direction: Direction?, groups: Groups }
+pub data Conditions is Json { shape: Shape, wall: WallKind, direction: Direction?, groups: Groups }
 
 // Anything else is no physical result, and could overflow what's worked out from it.
 pub type Nusselt = F64 where 1e-9 <= it <= 1e12
@@ -14,6 +14,7 @@ pub type Nusselt = F64 where 1e-9 <= it <= 1e12
 // A condition that a correlation failed.
 pub type Unmet =
   | shape(Needs<Shape>)
+  | wall(Needs<WallKind>)
   | direction(Needs<Direction>)
   | known_value(Needs<Group>)
   | range(OutOfRange)
@@ -31,8 +32,17 @@ spec fn is_inside(value: F64, range: Range) -> Bool {
     and (if range.max is some(high) { value <= high + 1e-12 * high.abs() })
 }
 
+pub spec fn is_for_wall(correlation: Correlation, wall: WallKind) -> Bool {
+  match correlation.wall {
+    :temperature => wall is :temperature
+    :flux => wall is :flux
+    :either => true
+  }
+}
+
 pub spec fn is_valid(correlation: Correlation, conditions: Conditions) -> Bool {
   correlation.shape == conditions.shape
+    and is_for_wall(correlation, conditions.wall)
     and (correlation.only_when is none or correlation.only_when == conditions.direction)
     and (every range in correlation.ranges {
       conditions.groups.get(range.group) is some(value) and is_inside(value, range)
@@ -48,6 +58,8 @@ spec fn has_usable_result(correlation: Correlation, conditions: Conditions) -> B
 pub spec fn really_fails(correlation: Correlation, conditions: Conditions, unmet: Unmet) -> Bool {
   match unmet {
     :shape(shape) => shape.needs == correlation.shape and shape.needs != conditions.shape
+    :wall(wall) =>
+      is_for_wall(correlation, wall.needs) and not is_for_wall(correlation, conditions.wall)
     :direction(direction) =>
       correlation.only_when == direction.needs and conditions.direction != direction.needs
     :known_value(group) => conditions.groups.get(group.needs) is none
@@ -84,6 +96,7 @@ pub fn judge(correlation: Correlation, conditions: Conditions) -> Verdict {
 // Whether nothing but the bounds of its ranges could rule the correlation out.
 pub spec fn can_stretch(correlation: Correlation, conditions: Conditions) -> Bool {
   correlation.shape == conditions.shape
+    and is_for_wall(correlation, conditions.wall)
     and (correlation.only_when is none or correlation.only_when == conditions.direction)
     and (every range in correlation.ranges { conditions.groups.get(range.group) is not none })
     and has_usable_result(correlation, conditions)
@@ -113,6 +126,12 @@ fn relative_distance(range: Range, value: F64) -> F64 {
 
 fn wrong_kind(correlation: Correlation, conditions: Conditions) -> Unmet? {
   if correlation.shape != conditions.shape { return :shape(Needs { needs: correlation.shape }) }
+  match (correlation.wall, conditions.wall) {
+    (:temperature, :flux) => return :wall(Needs { needs: :temperature })
+    (:flux, :temperature) => return :wall(Needs { needs: :flux })
+    else => {}
+  }
+
   needs = try correlation.only_when
   if conditions.direction != needs { :direction(Needs { needs }) } else { none }
 }
@@ -129,6 +148,8 @@ fn nusselt_from(correlation: Correlation, conditions: Conditions) -> Nusselt? {
 pub fn Unmet.explanation(self) -> Text {
   match self {
     :shape(shape) => "It's for a {shape.needs.name}."
+    :wall(Needs { needs: :temperature }) => "It's only for a wall with a uniform temperature."
+    :wall(Needs { needs: :flux }) => "It's only for a wall with a uniform heat flux."
     :direction(direction) => "It's only for {direction.needs.name} the fluid."
     :known_value(group) =>
       "It needs {group.needs.symbol}, but the wall's temperature is outside the fluid's table."

@@ -1,3 +1,4 @@
+import ./correlation { Walls }
 import ./formula
 import ./samples { heated_pipe }
 
@@ -50,6 +51,7 @@ test "of several failed conditions, the first is listed" {
   conditions = heated_pipe(20_000.0)
   var correlation = Correlation {
     shape: :pipe,
+    wall: :flux,
     only_when: :cooling,
     ranges: [
       Range { group: :prandtl, min: 2.0 },
@@ -61,6 +63,9 @@ test "of several failed conditions, the first is listed" {
   }
 
   expect why_not(correlation, Conditions { ..conditions, shape: :plate }) == "It's for a pipe."
+  expect why_not(correlation, conditions) == "It's only for a wall with a uniform heat flux."
+
+  correlation.wall = :either
   expect why_not(correlation, conditions) == "It's only for cooling the fluid."
 
   correlation.only_when = none
@@ -86,4 +91,22 @@ test "a failed range is sent with the value and the bounds" {
   :rejected(unmet) = judge(samples.correlation("hausen"), heated_pipe(2_500.0)) else panic("valid")
   expect json.encode(unmet)
     == `{"condition":"range","value":2500,"range":{"group":"Re","max":2300}}`
+}
+
+test "a correlation for the other wall is rejected, and can't stand in" {
+  cases: List<(Walls, WallKind, Text)> = [
+    (:temperature, :temperature, "valid"),
+    (:temperature, :flux, "It's only for a wall with a uniform temperature."),
+    (:flux, :temperature, "It's only for a wall with a uniform heat flux."),
+    (:flux, :flux, "valid"),
+    (:either, :temperature, "valid"),
+    (:either, :flux, "valid"),
+  ]
+
+  for (walls, wall, verdict) in cases {
+    marked = Correlation { ..samples.correlation("gnielinski"), wall: walls }
+    conditions = Conditions { ..heated_pipe(20_000.0), wall }
+    expect why_not(marked, conditions) == verdict
+    expect (stretch(marked, conditions) is not none) == (verdict == "valid")
+  }
 }
