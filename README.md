@@ -21,7 +21,7 @@ Then heat some water in a pipe:
       "fluid": "water", "geometry": {"shape": "pipe", "diameter": 0.02, "length": 3},
       "speed": 1, "fluid_temperature": 300, "wall_temperature": 350}' | jq
 
-That chooses Gnielinski's correlation and gives 36.05 kW, with the outlet at 327.5 K. Dittus-Boelter's coefficient is 8.9% lower, Sieder-Tate's is 5.2% higher, and four correlations are rejected.
+That chooses Gnielinski's correlation and gives 36.05 kW, with the outlet at 327.5 K. Dittus-Boelter's coefficient is 8.9% lower, Sieder-Tate's is 5.2% higher, and six correlations are rejected.
 
 ### Taking back a stolen admin account
 
@@ -50,7 +50,7 @@ Everything is JSON in SI units, and **temperatures are in kelvin**. An error is 
 
 **A fluid** has `rows` in order of rising `temperature`, each with `density`, dynamic `viscosity`, `conductivity` and `specific_heat`. See examples/fluids.
 
-**A correlation** has a `shape` (`pipe` or `plate`), a formula for the mean `nusselt` number, its `ranges`, an `uncertainty_percent`, and optionally `only_when` the fluid is `heating` or `cooling`. See examples/correlations. A range has a `group`, and a `min`, a `max` or both. The groups are `Re`, `Pr` and `Pe`, and for a pipe also `Gz` (Re·Pr·D/L), `L_over_D` and `mu_over_mu_wall`. A formula may use those, numbers, `+ - * / ^`, parentheses, `ln`, `log10`, `exp`, `sqrt` and `tanh`.
+**A correlation** has a `shape` (`pipe` or `plate`), a formula for the mean `nusselt` number, its `ranges`, an `uncertainty_percent`, and optionally `only_when` the fluid is `heating` or `cooling`. Its `wall` says whether it's for a uniform `temperature`, a uniform `flux` or `either`, and is `temperature` if it's left out. See examples/correlations. A range has a `group`, and a `min`, a `max` or both. The groups are `Re`, `Pr` and `Pe`, and for a pipe also `Gz` (Re·Pr·D/L), `L_over_D` and `mu_over_mu_wall`. A formula may use those, numbers, `+ - * / ^`, parentheses, `ln`, `log10`, `exp`, `sqrt` and `tanh`.
 
 **A problem** is as above. For a plate, the geometry is `{"shape": "plate", "length": 0.5, "width": 2}`. The speed and the fluid's temperature are those at a pipe's inlet, or far from a plate.
 

@@ -82,7 +82,9 @@ const example_laws: List<(Text, Law)> = [
   ("dittus-boelter-heating", :powers(0.023, [(:reynolds, 0.8), (:prandtl, 0.4)])),
   ("gnielinski", :gnielinski),
   ("hausen", :hausen),
+  ("pipe-laminar-flux", :pipe_laminar_flux),
   ("plate-laminar", :powers(0.664, [(:reynolds, 0.5), (:prandtl, 1.0 / 3.0)])),
+  ("plate-laminar-flux", :powers(0.68, [(:reynolds, 0.5), (:prandtl, 1.0 / 3.0)])),
   ("plate-mixed", :plate_mixed),
   (
     "sieder-tate",

@@ -309,9 +309,12 @@ test "a student gets the answer, the working, the comparison and the rejections"
     expect reply.json_at("outcome.warnings") == "[]"
     expect reply.int_at("rounds.0.properties.density") == 997
     expect reply.json_at("rounds.0.conditions.groups.Re").starts_with("23321.63")
-    expect reply.int_at("rejected.size") == 4
+    expect reply.int_at("rejected.size") == 6
     expect reply.json_at("rejected.0")
       == `{"correlation":"dittus-boelter-cooling","failed":{"condition":"direction","needs":"cooling"},"explanation":"It's only for cooling the fluid."}`
+    expect reply.json_at("rejected.2")
+      == `{"correlation":"pipe-laminar-flux","failed":{"condition":"wall","needs":"flux"},`
+        + `"explanation":"It's only for a wall with a uniform heat flux."}`
   })
 }
 

@@ -22,7 +22,12 @@ pub fn look_up(rows: [Properties], temperature: F64, column: fn(Properties) -> F
 pub type Values = Map<Group, F64>
 
 // What a correlation's formula means. The model never reads the formula itself.
-pub type Law = gnielinski | hausen | plate_mixed | powers(F64, List<(Group, F64)>)
+pub type Law =
+  | gnielinski
+  | hausen
+  | pipe_laminar_flux
+  | plate_mixed
+  | powers(F64, List<(Group, F64)>)
 
 fn Law.nusselt(self, groups: Values) -> F64? {
   (re, pr) = (groups[:reynolds], groups[:prandtl])
@@ -32,6 +37,10 @@ fn Law.nusselt(self, groups: Values) -> F64? {
       f / 8.0 * (re - 1e3) * pr / (1.0 + 12.7 * (f / 8.0).sqrt() * (pr.cbrt().powi(2) - 1.0))
     }
     :hausen => groups.get(:graetz).map(gz => 3.66 + 0.0668 * gz / (1.0 + 0.04 * gz.cbrt().powi(2)))
+    :pipe_laminar_flux => {
+      entrance = 1.953 * (try groups.get(:graetz)).cbrt() - 0.6
+      (4.364 * 4.364 * 4.364 + 0.216 + entrance.powi(3)).cbrt()
+    }
     :plate_mixed => (0.037 * re.pow(0.8) - 871.0) * pr.cbrt()
     :powers(factor, exponents) => {
       var product = factor
@@ -99,6 +108,7 @@ pub fn Case.candidates(self, temperature: F64) -> List<Candidate> {
 fn Case.candidate(self, entry: Entry, groups: Values) -> Candidate? {
   Entry { name, correlation, law } = entry
   if (correlation.shape is :pipe) != (@problem.geometry is :pipe(_)) { return none }
+  if correlation.wall is :flux { return none }
   if correlation.only_when == :heating and @excess() <= 0.0 { return none }
   if correlation.only_when == :cooling and @excess() >= 0.0 { return none }
 

@@ -17,7 +17,7 @@ pub fn water() -> Fluid { json.decode_strict<Fluid>(water_json) }
 const correlation_files = embed "../examples/correlations/"
 
 pub fn correlation_names() -> List<Text> {
-  correlation_files.map(((file, _)) => "{file.trim_suffix(".json")}")
+  correlation_files.map(((file, _)) => "{file.trim_suffix(".json")}").sorted()
 }
 
 pub fn correlation_json(name: Str) -> Text {

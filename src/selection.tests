@@ -6,8 +6,10 @@ test "the least uncertain of the valid correlations wins" {
   expect valid_fits(library, conditions).map(fit => fit.name)
     == ["dittus-boelter-heating", "gnielinski"]
   expect best_valid(library, conditions)?.name == "gnielinski"
-  expect rejections(library, conditions).map(rejection => rejection.correlation)
-    == ["dittus-boelter-cooling", "hausen", "plate-laminar", "plate-mixed", "sieder-tate"]
+  expect rejections(library, conditions).map(rejection => rejection.correlation) == [
+    "dittus-boelter-cooling", "hausen", "pipe-laminar-flux", "plate-laminar", "plate-laminar-flux",
+    "plate-mixed", "sieder-tate",
+  ]
 }
 
 test "a tie goes to the first name, whichever was added first" {

@@ -81,7 +81,7 @@ test "a flow that starts where nothing is valid can end where something is" {
 test "a correlation that's valid only at the start gives no answer" {
   calculation = solve_water(pipe_problem(speed: 0.09, inlet: 300.0, wall: 360.0))
   expect calculation.rounds[0].trial is some(Trial { correlation: "hausen", is_valid: true, .. })
-  expect calculation.outcome is :no_valid_correlation and calculation.rejected.size == 7
+  expect calculation.outcome is :no_valid_correlation and calculation.rejected.size == 9
 }
 
 test "a pipe that's exactly ten diameters long is long enough" {

@@ -1,5 +1,6 @@
 {
   "shape": "pipe",
+  "wall": "either",
   "nusselt": "0.023 * Re^0.8 * Pr^0.4",
   "ranges": [
     {"group": "Re", "min": 10000},

@@ -1,5 +1,6 @@
 {
   "shape": "pipe",
+  "wall": "either",
   "nusselt": "0.027 * Re^0.8 * Pr^(1/3) * mu_over_mu_wall^0.14",
   "ranges": [
     {"group": "Re", "min": 10000},
