@@ -53,9 +53,8 @@ fn Geometry.scale(self) -> F64 {
 // A problem, with the properties that don't depend on the estimate.
 pub type Flow {
   pub readonly problem: Problem,
-  // In kg/(m²·s). A pipe's is the inlet's: a gas speeds up as it warms, but its mass flow is fixed.
+  // At a pipe's inlet, in kg/(m²·s). A gas speeds up as it warms, but its mass flow is fixed.
   mass_flux: F64,
-  wall_viscosity: F64?,
 }
   claim 1e-19 <= @mass_flux <= 1e19
 
@@ -67,8 +66,8 @@ pub spec fn has_kind_of(problem: Problem, conditions: Conditions) -> Bool {
     and (conditions.direction == :cooling) == (problem.wall_temperature < problem.fluid_temperature)
 }
 
-// Whether the groups are the problem's, at these properties. The density and the wall's viscosity
-// are read at other temperatures, and have to come from within the table too.
+// Whether the groups are the problem's, at these properties. A pipe's density and its wall's
+// viscosity are read at other temperatures, and have to come from within the table too.
 pub spec fn has_groups_of(fluid: Fluid, problem: Problem, at: Properties, groups: Groups) -> Bool {
   opaque
   Problem { geometry, speed, fluid_temperature, wall_temperature } = problem
@@ -85,10 +84,7 @@ pub spec fn has_groups_of(fluid: Fluid, problem: Problem, at: Properties, groups
             and identical(groups.viscosity_ratio, some(at.viscosity / wall.viscosity))
           none => groups.viscosity_ratio is none
         }
-      :plate(plate) => fluid.properties_at(fluid.halfway(fluid_temperature, wall_temperature))
-          is some(film)
-        and is_within_rows(fluid, film)
-        and identical(groups.reynolds, film.density * speed * plate.length / at.viscosity)
+      :plate(plate) => identical(groups.reynolds, at.density * speed * plate.length / at.viscosity)
         and groups.length_ratio is none
         and groups.graetz is none
         and groups.viscosity_ratio is none
@@ -98,29 +94,30 @@ pub spec fn has_groups_of(fluid: Fluid, problem: Problem, at: Properties, groups
 // Returns none if the first estimate is outside the fluid's table.
 pub fn Flow.of(fluid: Fluid, problem: Problem) -> Flow? {
   claim (result is not none) == covers(fluid, problem.first_estimate(fluid))
-  claim if result is some(flow) {
-    (flow.wall_viscosity is not none) == covers(fluid, problem.wall_temperature)
-  }
 
   // The flow is the problem's, and so are its conditions at any estimate.
   claim if result is some(flow) { identical(flow.problem, problem) }
   claim if result is some(flow) {
     every at: Properties {
-      has_kind_of(problem, flow.conditions(at))
-        and has_groups_of(fluid, problem, at, flow.conditions(at).groups)
+      has_kind_of(problem, flow.conditions(fluid, at))
+        and has_groups_of(fluid, problem, at, flow.conditions(fluid, at).groups)
     }
   }
 
   start = try fluid.properties_at(problem.first_estimate(fluid))
-  Flow {
-    problem,
-    mass_flux: start.density * problem.speed,
-    wall_viscosity: fluid.properties_at(problem.wall_temperature)?.viscosity,
-  }
+  Flow { problem, mass_flux: start.density * problem.speed }
 }
 
-pub fn Flow.conditions(self, properties: Properties) -> Conditions {
-  reynolds = @mass_flux * @problem.geometry.scale() / properties.viscosity
+pub fn Flow.conditions(self, fluid: Fluid, properties: Properties) -> Conditions {
+  claim (result.groups.viscosity_ratio is not none)
+    == (@problem.geometry is :pipe(_) and covers(fluid, @problem.wall_temperature))
+
+  mass_flux = match @problem.geometry {
+    :pipe(_) => @mass_flux
+    :plate(_) => properties.density * @problem.speed
+  }
+
+  reynolds = mass_flux * @problem.geometry.scale() / properties.viscosity
   prandtl = properties.viscosity * properties.specific_heat / properties.conductivity
   common = Groups { reynolds, prandtl, peclet: reynolds * prandtl }
   direction = @problem.direction()
@@ -128,11 +125,12 @@ pub fn Flow.conditions(self, properties: Properties) -> Conditions {
     :plate(_) => Conditions { shape: :plate, wall: :temperature, direction, groups: common }
     :pipe(pipe) => {
       length_ratio = pipe.length / pipe.diameter
+      at_wall = fluid.properties_at(@problem.wall_temperature)
       groups = Groups {
         ..common,
         graetz: common.peclet / length_ratio,
         length_ratio,
-        viscosity_ratio: @wall_viscosity.map(at_wall => properties.viscosity / at_wall),
+        viscosity_ratio: at_wall.map(found => properties.viscosity / found.viscosity),
       }
 
       Conditions { shape: :pipe, wall: :temperature, direction, groups }

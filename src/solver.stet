@@ -51,7 +51,7 @@ pub data Calculation is Json { outcome: Outcome, rejected: List<Rejection>, roun
 // Whether the round's conditions and heat transfer come from its own properties, and the estimate
 // that follows from the answer is in the table and within 0.0001 K of the one that led to it.
 spec fn has_settled(fluid: Fluid, flow: Flow, last: Round, answer: Answer) -> Bool {
-  identical(last.conditions, flow.conditions(last.properties))
+  identical(last.conditions, flow.conditions(fluid, last.properties))
     and identical(answer.result, flow.transfer(last.properties, answer.result.nusselt))
     and covers(fluid, flow.next_estimate(fluid, answer.result))
     and (flow.next_estimate(fluid, answer.result) - last.properties.temperature).abs() <= 0.0001
@@ -212,6 +212,7 @@ pub fn solve(fluid: Fluid, library: Library, problem: Problem) -> Calculation {
     first.properties.temperature == problem.first_estimate(fluid)
   }
 
+  claim if problem.geometry is :plate(_) { result.rounds.size <= 1 }
   claim is_chained(fluid, result.rounds) and result.rounds.size <= 100
   claim every i in 0..result.rounds.size - 1 { is_moving(fluid, result.rounds[i]) }
 
@@ -305,10 +306,10 @@ pub fn solve(fluid: Fluid, library: Library, problem: Problem) -> Calculation {
 // nearest stands in until then.
 fn work_round(fluid: Fluid, library: Library, flow: Flow, properties: Properties) -> Round {
   claim identical(result.properties, properties)
-  claim identical(result.conditions, flow.conditions(properties))
+  claim identical(result.conditions, flow.conditions(fluid, properties))
   claim tries_the_best(library, result) and is_worked_out(fluid, flow, result)
 
-  conditions = flow.conditions(properties)
+  conditions = flow.conditions(fluid, properties)
   best = selection.best_valid(library, conditions)
   is_valid = best is not none
   fit = best else selection.nearest_miss(library, conditions)
