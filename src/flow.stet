@@ -1,10 +1,11 @@
-// A student's problem, and the physics of its flow. The wall has one temperature all over.
+// A student's problem, and the physics of its flow. Its wall has a uniform temperature or heat
+// flux.
 import json { Json }
 import math { pi }
-import ./correlation { Direction }
+import ./correlation { Direction, WallKind }
 import ./fluid { Fluid, Properties, covers, is_within_rows }
 import ./groups { Groups }
-import ./units { Kelvin, Positive }
+import ./units { Flux, Kelvin, Positive }
 import ./validity { Conditions, Nusselt }
 
 pub data Pipe { diameter: Positive, length: Positive }
@@ -20,26 +21,49 @@ pub data Problem is Json {
   geometry: Geometry,
   speed: Positive,
   fluid_temperature: Kelvin,
-  wall_temperature: Kelvin,
+  wall_temperature: Kelvin? = none,
+  heat_flux: Flux? = none,
+}
+  where (wall_temperature is none) != (heat_flux is none),
+    "needs exactly one of wall_temperature and heat_flux"
+
+type Wall = temperature(Kelvin) | flux(Flux)
+
+fn Problem.wall(self) -> Wall {
+  if @heat_flux is some(flux) { return :flux(flux) }
+  :temperature(@wall_temperature else panic("a problem has one or the other"))
 }
 
-// The temperature at which properties are first read. For a plate that's the film temperature,
-// which is already final.
+// The temperature at which properties are first read. For a plate whose wall's temperature is
+// given, that's the film temperature, which is already final.
 pub fn Problem.first_estimate(self, fluid: Fluid) -> F64 {
   claim if @geometry is :pipe(_) { result == @fluid_temperature }
   claim if @geometry is :plate(_) {
-    result == fluid.halfway(@fluid_temperature, @wall_temperature)
+    match @wall_temperature {
+      some(wall) => result == fluid.halfway(@fluid_temperature, wall)
+      none => result == min(max(@fluid_temperature, fluid.lowest()), fluid.highest())
+    }
   }
 
-  match @geometry {
-    :pipe(_) => @fluid_temperature
-    :plate(_) => fluid.halfway(@fluid_temperature, @wall_temperature)
+  match (@geometry, @wall()) {
+    (:pipe(_), _) => @fluid_temperature
+    (:plate(_), :temperature(wall)) => fluid.halfway(@fluid_temperature, wall)
+    (:plate(_), :flux(_)) => @fluid_temperature.clamp(fluid.lowest(), fluid.highest())
   }
 }
 
+// A wall's temperature is only estimated under a flux.
+pub fn Problem.first_wall_estimate(self) -> F64? {
+  if @heat_flux is none { none } else { @fluid_temperature }
+}
+
 fn Problem.direction(self) -> Direction? {
-  if @wall_temperature == @fluid_temperature { return none }
-  if @wall_temperature > @fluid_temperature { :heating } else { :cooling }
+  drive = match @wall() {
+    :temperature(wall) => wall - @fluid_temperature
+    :flux(flux) => flux
+  }
+
+  if drive > 0.0 { :heating } else if drive < 0.0 { :cooling } else { none }
 }
 
 // The length that Re and Nu are based on.
@@ -58,19 +82,34 @@ pub type Flow {
 }
   claim 1e-19 <= @mass_flux <= 1e19
 
-// Whether the conditions have the problem's shape, and say what its wall does to its fluid.
+// Whether the conditions have the problem's shape and kind of wall, and say what that does to its
+// fluid.
 pub spec fn has_kind_of(problem: Problem, conditions: Conditions) -> Bool {
   (conditions.shape is :pipe) == (problem.geometry is :pipe(_))
     and (conditions.shape is :plate) == (problem.geometry is :plate(_))
-    and (conditions.direction == :heating) == (problem.fluid_temperature < problem.wall_temperature)
-    and (conditions.direction == :cooling) == (problem.wall_temperature < problem.fluid_temperature)
+    and match conditions.wall {
+      :temperature => problem.wall_temperature is some(wall)
+        and (conditions.direction == :heating) == (problem.fluid_temperature < wall)
+        and (conditions.direction == :cooling) == (wall < problem.fluid_temperature)
+      :flux => problem.heat_flux is some(flux)
+        and (conditions.direction == :heating) == (flux > 0.0)
+        and (conditions.direction == :cooling) == (flux < 0.0)
+    }
 }
 
 // Whether the groups are the problem's, at these properties. A pipe's density and its wall's
 // viscosity are read at other temperatures, and have to come from within the table too.
-pub spec fn has_groups_of(fluid: Fluid, problem: Problem, at: Properties, groups: Groups) -> Bool {
+pub spec fn has_groups_of(
+  fluid: Fluid,
+  problem: Problem,
+  at: Properties,
+  wall_estimate: F64?,
+  groups: Groups,
+) -> Bool {
   opaque
-  Problem { geometry, speed, fluid_temperature, wall_temperature } = problem
+  Problem { geometry, speed, fluid_temperature, wall_temperature, heat_flux } = problem
+  given_or_estimated: F64? = if heat_flux is none { wall_temperature } else { wall_estimate }
+  wall = given_or_estimated else return false
   identical(groups.prandtl, at.viscosity * at.specific_heat / at.conductivity)
     and identical(groups.peclet, groups.reynolds * groups.prandtl)
     and match geometry {
@@ -79,9 +118,9 @@ pub spec fn has_groups_of(fluid: Fluid, problem: Problem, at: Properties, groups
         and identical(groups.reynolds, inlet.density * speed * pipe.diameter / at.viscosity)
         and identical(groups.length_ratio, some(pipe.length / pipe.diameter))
         and identical(groups.graetz, some(groups.peclet / (pipe.length / pipe.diameter)))
-        and match fluid.properties_at(wall_temperature) {
-          some(wall) => is_within_rows(fluid, wall)
-            and identical(groups.viscosity_ratio, some(at.viscosity / wall.viscosity))
+        and match fluid.properties_at(wall) {
+          some(at_wall) => is_within_rows(fluid, at_wall)
+            and identical(groups.viscosity_ratio, some(at.viscosity / at_wall.viscosity))
           none => groups.viscosity_ratio is none
         }
       :plate(plate) => identical(groups.reynolds, at.density * speed * plate.length / at.viscosity)
@@ -98,9 +137,12 @@ pub fn Flow.of(fluid: Fluid, problem: Problem) -> Flow? {
   // The flow is the problem's, and so are its conditions at any estimate.
   claim if result is some(flow) { identical(flow.problem, problem) }
   claim if result is some(flow) {
-    every at: Properties {
-      has_kind_of(problem, flow.conditions(fluid, at))
-        and has_groups_of(fluid, problem, at, flow.conditions(fluid, at).groups)
+    every at: Properties, wall_estimate: F64? {
+      if problem.heat_flux is none or wall_estimate is not none {
+        conditions = flow.conditions(fluid, at, wall_estimate)
+        has_kind_of(problem, conditions)
+          and has_groups_of(fluid, problem, at, wall_estimate, conditions.groups)
+      }
     }
   }
 
@@ -108,9 +150,16 @@ pub fn Flow.of(fluid: Fluid, problem: Problem) -> Flow? {
   Flow { problem, mass_flux: start.density * problem.speed }
 }
 
-pub fn Flow.conditions(self, fluid: Fluid, properties: Properties) -> Conditions {
-  claim (result.groups.viscosity_ratio is not none)
-    == (@problem.geometry is :pipe(_) and covers(fluid, @problem.wall_temperature))
+pub fn Flow.conditions(
+  self,
+  fluid: Fluid,
+  properties: Properties,
+  wall_estimate: F64?,
+) -> Conditions {
+  claim if (@problem.wall_temperature else wall_estimate) is some(temperature) {
+    (result.groups.viscosity_ratio is not none)
+      == (@problem.geometry is :pipe(_) and covers(fluid, temperature))
+  }
 
   mass_flux = match @problem.geometry {
     :pipe(_) => @mass_flux
@@ -120,30 +169,37 @@ pub fn Flow.conditions(self, fluid: Fluid, properties: Properties) -> Conditions
   reynolds = mass_flux * @problem.geometry.scale() / properties.viscosity
   prandtl = properties.viscosity * properties.specific_heat / properties.conductivity
   common = Groups { reynolds, prandtl, peclet: reynolds * prandtl }
+  wall: WallKind = if @problem.heat_flux is none { :temperature } else { :flux }
   direction = @problem.direction()
   match @problem.geometry {
-    :plate(_) => Conditions { shape: :plate, wall: :temperature, direction, groups: common }
+    :plate(_) => Conditions { shape: :plate, wall, direction, groups: common }
     :pipe(pipe) => {
       length_ratio = pipe.length / pipe.diameter
-      at_wall = fluid.properties_at(@problem.wall_temperature)
       groups = Groups {
         ..common,
         graetz: common.peclet / length_ratio,
         length_ratio,
-        viscosity_ratio: at_wall.map(found => properties.viscosity / found.viscosity),
+        viscosity_ratio: @wall_viscosity(fluid, wall_estimate)
+          .map(at_wall => properties.viscosity / at_wall),
       }
 
-      Conditions { shape: :pipe, wall: :temperature, direction, groups }
+      Conditions { shape: :pipe, wall, direction, groups }
     }
   }
+}
+
+fn Flow.wall_viscosity(self, fluid: Fluid, wall_estimate: F64?) -> F64? {
+  fluid.properties_at(try (@problem.wall_temperature else wall_estimate))?.viscosity
 }
 
 // What follows from a Nusselt number.
 pub data Transfer is Json {
   nusselt: Nusselt,
-  coefficient: F64,                 // W/(m²·K)
-  heat_rate: F64,                   // in watts, from the wall to the fluid
-  outlet_temperature: F64? = none,  // for a pipe
+  coefficient: F64,                      // W/(m²·K)
+  heat_rate: F64,                        // in watts, from the wall to the fluid
+  outlet_temperature: F64? = none,       // for a pipe
+  wall_temperature: F64? = none,         // under a flux
+  outlet_wall_temperature: F64? = none,  // for a pipe under a flux
 }
 
 type Fraction = F64 where 0.0 <= it <= 1.0
@@ -158,32 +214,35 @@ pub fn Flow.transfer(self, properties: Properties, nusselt: Nusselt) -> Transfer
 
   // Heat never runs from cold to hot, and the fluid never passes the wall's temperature.
   spec inlet = @problem.fluid_temperature
-  spec wall = @problem.wall_temperature
-  claim if inlet <= wall { result.heat_rate >= 0.0 }
-  claim if wall <= inlet { result.heat_rate <= 0.0 }
-  claim if result.outlet_temperature is some(outlet) {
+  claim if @problem.wall_temperature is some(wall) and inlet <= wall { result.heat_rate >= 0.0 }
+  claim if @problem.wall_temperature is some(wall) and wall <= inlet { result.heat_rate <= 0.0 }
+  claim if @problem.wall_temperature is some(wall) and result.outlet_temperature is some(outlet) {
     min(inlet, wall) - 1e-9 <= outlet <= max(inlet, wall) + 1e-9
   }
 
   claim result.coefficient.is_finite() and result.heat_rate.is_finite()
 
   coefficient = nusselt * properties.conductivity / @problem.geometry.scale()
-  difference = @problem.wall_temperature - @problem.fluid_temperature
-  match @problem.geometry {
-    :plate(plate) => Transfer {
+  match (@problem.geometry, @problem.wall()) {
+    (:plate(plate), :temperature(wall)) => Transfer {
       nusselt,
       coefficient,
-      heat_rate: coefficient * plate.length * plate.width * difference,
+      heat_rate: coefficient * plate.length * plate.width * (wall - @problem.fluid_temperature),
     }
-    :pipe(pipe) => {
-      mass_flow = @mass_flux * pi * pipe.diameter * pipe.diameter / 4.0
-      capacity_rate = mass_flow * properties.specific_heat
+    (:plate(plate), :flux(flux)) => Transfer {
+      nusselt,
+      coefficient,
+      heat_rate: flux * (plate.length * plate.width),
+      wall_temperature: @problem.fluid_temperature + flux / coefficient,
+    }
+    (:pipe(pipe), :temperature(wall)) => {
+      capacity_rate = @capacity_rate(pipe, properties)
       transfer_units = coefficient * pi * pipe.diameter * pipe.length / capacity_rate
 
       // The fluid approaches the wall's temperature exponentially along the pipe. The prover can't
       // follow expm1, so the fraction's range is checked at run time.
       approach: Fraction = -(-transfer_units).expm1()
-      rise = difference * approach
+      rise = (wall - @problem.fluid_temperature) * approach
       Transfer {
         nusselt,
         coefficient,
@@ -191,11 +250,29 @@ pub fn Flow.transfer(self, properties: Properties, nusselt: Nusselt) -> Transfer
         outlet_temperature: @problem.fluid_temperature + rise,
       }
     }
+    (:pipe(pipe), :flux(flux)) => {
+      heat_rate = flux * (pi * pipe.diameter * pipe.length)
+      outlet = @problem.fluid_temperature + heat_rate / @capacity_rate(pipe, properties)
+      Transfer {
+        nusselt,
+        coefficient,
+        heat_rate,
+        outlet_temperature: outlet,
+        wall_temperature: (@problem.fluid_temperature + outlet) / 2.0 + flux / coefficient,
+        outlet_wall_temperature: outlet + flux / coefficient,
+      }
+    }
   }
+}
+
+// The mass flow times the specific heat, in W/K.
+fn Flow.capacity_rate(self, pipe: Pipe, properties: Properties) -> F64 {
+  mass_flow = @mass_flux * pi * pipe.diameter * pipe.diameter / 4.0
+  mass_flow * properties.specific_heat
 }
 
 // The temperature at which properties should have been read, if this transfer is right.
 pub fn Flow.next_estimate(self, fluid: Fluid, transfer: Transfer) -> F64 {
-  outlet = transfer.outlet_temperature else return @problem.first_estimate(fluid)
-  fluid.halfway(@problem.fluid_temperature, outlet)
+  far_end = transfer.outlet_temperature else transfer.wall_temperature
+  fluid.halfway(@problem.fluid_temperature, far_end else return @problem.first_estimate(fluid))
 }

@@ -13,7 +13,7 @@ fn is_close(found: F64?, expected: F64) -> Bool {
 test "a pipe keeps its inlet's mass flow, and warms toward the wall" {
   problem = samples.pipe_problem(speed: 1.0, inlet: 300.0, wall: 350.0)
   (flow, properties) = flow_and_properties(samples.water(), problem, 310.0)
-  Conditions { shape, wall, direction, groups } = flow.conditions(samples.water(), properties)
+  Conditions { shape, wall, direction, groups } = flow.conditions(samples.water(), properties, none)
   expect shape == :pipe and wall == :temperature and direction == :heating
   expect is_close(groups.reynolds, 28690.647) and is_close(groups.prandtl, 4.623742)
   expect is_close(groups.peclet, 132658.15) and is_close(groups.graetz, 884.38769)
@@ -30,7 +30,7 @@ test "a plate's properties are read at the film temperature" {
   problem = Problem { geometry, speed: 10.0, fluid_temperature: 400.0, wall_temperature: 300.0 }
   air = samples.air()
   (flow, properties) = flow_and_properties(air, problem, problem.first_estimate(air))
-  Conditions { shape, wall, direction, groups } = flow.conditions(air, properties)
+  Conditions { shape, wall, direction, groups } = flow.conditions(air, properties, none)
   expect shape == :plate and wall == :temperature and direction == :cooling
   expect is_close(groups.reynolds, 238952.93) and groups.graetz is none
 
@@ -42,6 +42,6 @@ test "a plate's properties are read at the film temperature" {
 test "a wall outside the table has no viscosity, and an inlet outside it has no flow" {
   hot_wall = samples.pipe_problem(speed: 1.0, inlet: 300.0, wall: 371.0)
   (flow, properties) = flow_and_properties(samples.water(), hot_wall, 310.0)
-  expect flow.conditions(samples.water(), properties).groups.viscosity_ratio is none
+  expect flow.conditions(samples.water(), properties, none).groups.viscosity_ratio is none
   expect Flow.of(samples.water(), Problem { ..hot_wall, fluid_temperature: 279.0 }) is none
 }

@@ -318,6 +318,47 @@ test "a student gets the answer, the working, the comparison and the rejections"
   })
 }
 
+fn water_under_flux(flux: Str) -> Text {
+  heated_water.replace(`"wall_temperature":350`, `"heat_flux":` + flux)
+}
+
+test "wall temperatures and their estimates are sent under a flux, and only then" with scenarios {
+  with_server(() => {
+    store_examples(log_in("admin"))
+    reply = calculate(water_under_flux("100000"))
+    expect reply.json_at("outcome.result.wall_temperature").starts_with("326.3")
+    expect reply.json_at("outcome.result.outlet_wall_temperature").starts_with("333.5")
+    expect reply.text_at("rounds.0.conditions.wall") == "flux"
+    expect reply.int_at("rounds.0.wall_estimate") == 300
+    expect reply.json_at("rounds.0.trial.next_wall_temperature")
+      == reply.json_at("rounds.1.wall_estimate")
+
+    given = calculate(heated_water)
+    expect not given.contains("wall_temperature") and not given.contains("wall_estimate")
+  })
+}
+
+test "a problem gives a wall temperature or a flux within its limits, and not both" with scenarios {
+  with_server(() => {
+    store_examples(log_in("admin"))
+    for flux in ["1e9", "-1e9", "0", `5,"wall_temperature":null`] {
+      expect calculate(water_under_flux(flux)).status() == 200
+    }
+
+    for problem in [
+      water_under_flux("2e9"),
+      water_under_flux("1.01e9"),
+      water_under_flux("-1.01e9"),
+      water_under_flux(`0,"wall_temperature":350`),
+      water_under_flux("null"),
+      heated_water.replace(`,"wall_temperature":350`, ""),
+    ] {
+      reply = calculate(problem)
+      expect reply.status() == 400 and reply.contains("heat_flux")
+    }
+  })
+}
+
 test "an answer warns of temperatures beyond the table, and no other outcome does" with scenarios {
   with_server(() => {
     store_examples(log_in("admin"))

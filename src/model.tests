@@ -61,8 +61,10 @@ pub fn Case.start(self) -> F64 {
   @problem.fluid_temperature + if @problem.geometry is :plate(_) { @excess() / 2.0 } else { 0.0 }
 }
 
+fn Case.given_wall(self) -> F64 { @problem.wall_temperature else panic("it's under a flux") }
+
 // How much warmer the wall is than the fluid.
-pub fn Case.excess(self) -> F64 { @problem.wall_temperature - @problem.fluid_temperature }
+pub fn Case.excess(self) -> F64 { @given_wall() - @problem.fluid_temperature }
 
 fn Case.density(self) -> F64 { @read(@start(), row => row.density) }
 
@@ -84,7 +86,7 @@ pub fn Case.groups(self, temperature: F64) -> Values {
       groups[:peclet] = @problem.speed * pipe.diameter / diffusivity
       groups[:graetz] = @problem.speed * pipe.diameter.powi(2) / (diffusivity * pipe.length)
       groups[:length_ratio] = pipe.length / pipe.diameter
-      if look_up(@fluid.rows, @problem.wall_temperature, row => row.viscosity) is some(at_wall) {
+      if look_up(@fluid.rows, @given_wall(), row => row.viscosity) is some(at_wall) {
         groups[:viscosity_ratio] = viscosity / at_wall
       }
     }
@@ -130,7 +132,7 @@ pub fn Case.beyond_table(self, outlet: F64?) -> List<(Text, F64)> {
   candidates: List<(Text, F64?, F64)> = [
     ("fluid", @problem.fluid_temperature, 0.0),
     ("outlet", outlet, 1e-12),
-    ("wall", @problem.wall_temperature, 0.0),
+    ("wall", @given_wall(), 0.0),
   ]
 
   candidates.filter_map(((name, given, slack)) => {
@@ -154,7 +156,7 @@ pub fn Case.heat(self, temperature: F64, nusselt: F64) -> Heat {
       // The program works from the heat that the fluid gains, and this from what crosses the wall.
       decay = 4.0 * nusselt / @groups(temperature)[:graetz]
       log_mean = @excess() * -(-decay).expm1() / decay
-      outlet = @problem.wall_temperature - @excess() * (-decay).exp()
+      outlet = @given_wall() - @excess() * (-decay).exp()
       Heat {
         coefficient: nusselt * conductivity / pipe.diameter,
         rate: nusselt * conductivity * pi * pipe.length * log_mean,

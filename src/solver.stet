@@ -1,4 +1,5 @@
-// Repeats a calculation until the temperature at which properties are read settles.
+// Repeats a calculation until the temperature at which properties are read settles, and under a
+// flux the wall's too.
 import json { Json }
 import ./flow { Flow, Problem, Transfer, has_groups_of, has_kind_of }
 import ./fluid { Fluid, Properties, covers, is_within_rows }
@@ -13,8 +14,14 @@ import ./warnings { Warning, covers_all, lists_warnings }
 const tolerance = 0.0001  // kelvin
 const max_rounds = 100
 
-// One line of the working. It has no trial if no correlation could even be stretched to it.
-pub data Round { properties: Properties, conditions: Conditions, trial: Trial? }
+// One line of the working. It has no trial if no correlation could even be stretched to it,
+// and a wall estimate only under a flux.
+pub data Round {
+  properties: Properties,
+  wall_estimate: F64?,
+  conditions: Conditions,
+  trial: Trial?,
+}
 
 // A correlation's use in a round. One that isn't valid only moves the estimate along.
 pub data Trial {
@@ -23,6 +30,7 @@ pub data Trial {
   nusselt: Nusselt,
   coefficient: F64,
   next_temperature: F64,
+  next_wall_temperature: F64?,
 }
 
 pub data Answer {
@@ -49,19 +57,26 @@ pub Outcome is Json { tag = :member("status") }
 pub data Calculation is Json { outcome: Outcome, rejected: List<Rejection>, rounds: List<Round> }
 
 // Whether the round's conditions and heat transfer come from its own properties, and the estimate
-// that follows from the answer is in the table and within 0.0001 K of the one that led to it.
+// that follows from the answer is in the table and within 0.0001 K of the one that led to it. Under
+// a flux, the answer's wall is as near to its estimate.
 spec fn has_settled(fluid: Fluid, flow: Flow, last: Round, answer: Answer) -> Bool {
-  identical(last.conditions, flow.conditions(fluid, last.properties))
+  identical(last.conditions, flow.conditions(fluid, last.properties, last.wall_estimate))
     and identical(answer.result, flow.transfer(last.properties, answer.result.nusselt))
     and covers(fluid, flow.next_estimate(fluid, answer.result))
     and (flow.next_estimate(fluid, answer.result) - last.properties.temperature).abs() <= 0.0001
+    and if flow.problem.heat_flux is not none {
+      last.wall_estimate is some(estimate)
+        and answer.result.wall_temperature is some(wall)
+        and (wall - estimate).abs() <= 0.0001
+    }
 }
 
 // This goes by the answer's own numbers, as a marker would, and not by the solver's estimate.
 spec fn is_at_mean(fluid: Fluid, problem: Problem, last: Round, transfer: Transfer) -> Bool {
   far_end: F64? = match problem.geometry {
     :pipe(_) => transfer.outlet_temperature
-    :plate(_) => problem.wall_temperature
+    :plate(_) if problem.heat_flux is none => problem.wall_temperature
+    :plate(_) => transfer.wall_temperature
   }
 
   other = far_end else return false
@@ -91,6 +106,7 @@ spec fn is_worked_out(fluid: Fluid, flow: Flow, round: Round) -> Bool {
   transfer = flow.transfer(round.properties, trial.nusselt)
   identical(trial.coefficient, transfer.coefficient)
     and identical(trial.next_temperature, flow.next_estimate(fluid, transfer))
+    and identical(trial.next_wall_temperature, transfer.wall_temperature)
 }
 
 // The trial's estimate, or the table's edge if the estimate is beyond that.
@@ -101,18 +117,22 @@ spec fn next_start(fluid: Fluid, trial: Trial) -> F64 {
   trial.next_temperature
 }
 
-// Whether each round starts from the estimate that the one before it gave.
+// Whether each round starts from the estimates that the one before it gave.
 spec fn is_chained(fluid: Fluid, rounds: [Round]) -> Bool {
   every i in 1..rounds.size {
     rounds[i - 1].trial is some(trial)
       and rounds[i].properties.temperature == next_start(fluid, trial)
+      and identical(rounds[i].wall_estimate, trial.next_wall_temperature)
   }
 }
 
-// Whether the round leads to another that wouldn't start within 0.0001 K of it.
+// Whether the round leads to another whose estimates wouldn't both be within 0.0001 K of its own.
 spec fn is_moving(fluid: Fluid, round: Round) -> Bool {
   round.trial is some(trial)
-    and not ((next_start(fluid, trial) - round.properties.temperature).abs() <= 0.0001)
+    and not ((next_start(fluid, trial) - round.properties.temperature).abs() <= 0.0001
+      and if round.wall_estimate is some(wall) {
+        trial.next_wall_temperature is some(next) and (next - wall).abs() <= 0.0001
+      })
 }
 
 // Whether this is the one outcome that the last round calls for.
@@ -204,7 +224,7 @@ pub fn solve(fluid: Fluid, library: Library, problem: Problem) -> Calculation {
   // Correlations are judged by the student's own problem.
   claim every round in result.rounds { has_kind_of(problem, round.conditions) }
   claim every round in result.rounds {
-    has_groups_of(fluid, problem, round.properties, round.conditions.groups)
+    has_groups_of(fluid, problem, round.properties, round.wall_estimate, round.conditions.groups)
   }
 
   // The working starts from the first estimate, and goes on only while that moves.
@@ -212,7 +232,7 @@ pub fn solve(fluid: Fluid, library: Library, problem: Problem) -> Calculation {
     first.properties.temperature == problem.first_estimate(fluid)
   }
 
-  claim if problem.geometry is :plate(_) { result.rounds.size <= 1 }
+  claim if problem.geometry is :plate(_) and problem.heat_flux is none { result.rounds.size <= 1 }
   claim is_chained(fluid, result.rounds) and result.rounds.size <= 100
   claim every i in 0..result.rounds.size - 1 { is_moving(fluid, result.rounds[i]) }
 
@@ -270,7 +290,8 @@ pub fn solve(fluid: Fluid, library: Library, problem: Problem) -> Calculation {
     return Calculation { outcome, rejected: [], rounds: [] }
   }
 
-  var estimate = problem.first_estimate(fluid), rounds = List<Round>()
+  var estimate = problem.first_estimate(fluid), wall_estimate = problem.first_wall_estimate()
+  var rounds = List<Round>()
   loop {
     // The rounds so far form a chain that hasn't come to rest, and `estimate` is its next link.
     invariant is_chained(fluid, rounds) and every round in rounds { is_moving(fluid, round) }
@@ -283,7 +304,7 @@ pub fn solve(fluid: Fluid, library: Library, problem: Problem) -> Calculation {
     }
 
     properties = fluid.properties_at(estimate) else panic("every estimate is within the table")
-    round = work_round(fluid, library, flow, properties)
+    round = work_round(fluid, library, flow, properties, wall_estimate)
     rounds.push(round)
 
     trial = round.trial else return conclude(:no_valid_correlation, library, rounds)
@@ -292,29 +313,44 @@ pub fn solve(fluid: Fluid, library: Library, problem: Problem) -> Calculation {
     // next round is at the table's edge instead.
     next = trial.next_temperature.clamp(fluid.lowest(), fluid.highest())
     prove identical(next, next_start(fluid, trial))
-    prove is_moving(fluid, round) == not ((next - estimate).abs() <= tolerance)
-    if (next - estimate).abs() <= tolerance {
+    is_at_rest = is_steady(estimate, next) and is_steady(wall_estimate, trial.next_wall_temperature)
+    prove is_moving(fluid, round) == not is_at_rest
+    if is_at_rest {
       return conclude(outcome_at_rest(fluid, library, flow, round, trial), library, rounds)
     }
 
     if rounds.size == max_rounds { return conclude(:not_settled, library, rounds) }
     estimate = next
+    wall_estimate = trial.next_wall_temperature
   }
+}
+
+// A temperature that isn't estimated has nothing to settle.
+fn is_steady(estimate: F64?, next: F64?) -> Bool {
+  before = estimate else return true
+  next is some(after) and (after - before).abs() <= tolerance
 }
 
 // An early estimate may fall where no correlation is valid, though one is valid at the end, so the
 // nearest stands in until then.
-fn work_round(fluid: Fluid, library: Library, flow: Flow, properties: Properties) -> Round {
-  claim identical(result.properties, properties)
-  claim identical(result.conditions, flow.conditions(fluid, properties))
+fn work_round(
+  fluid: Fluid,
+  library: Library,
+  flow: Flow,
+  properties: Properties,
+  wall_estimate: F64?,
+) -> Round {
+  claim identical(result.properties, properties) and identical(result.wall_estimate, wall_estimate)
+  claim identical(result.conditions, flow.conditions(fluid, properties, wall_estimate))
   claim tries_the_best(library, result) and is_worked_out(fluid, flow, result)
 
-  conditions = flow.conditions(fluid, properties)
+  conditions = flow.conditions(fluid, properties, wall_estimate)
   best = selection.best_valid(library, conditions)
   is_valid = best is not none
   fit = best else selection.nearest_miss(library, conditions)
   Round {
     properties,
+    wall_estimate,
     conditions,
     trial: fit.map(found => try_fit(fluid, flow, properties, found, is_valid)),
   }
@@ -328,6 +364,7 @@ fn try_fit(fluid: Fluid, flow: Flow, properties: Properties, fit: Fit, is_valid:
     nusselt: fit.nusselt,
     coefficient: transfer.coefficient,
     next_temperature: flow.next_estimate(fluid, transfer),
+    next_wall_temperature: transfer.wall_temperature,
   }
 }
 

@@ -54,7 +54,7 @@ pub spec fn lists_warnings(
 pub spec fn covers_all(fluid: Fluid, problem: Problem, outlet: F64?) -> Bool {
   opaque
   covers(fluid, problem.fluid_temperature)
-    and covers(fluid, problem.wall_temperature)
+    and (if problem.wall_temperature is some(wall) { covers(fluid, wall) })
     and if outlet is some(value) { fluid.lowest() - 1e-6 <= value <= fluid.highest() + 1e-6 }
 }
 
@@ -72,8 +72,8 @@ pub fn list(fluid: Fluid, problem: Problem, outlet: F64?) -> List<Warning> {
     found.push(warn(fluid, :outlet, temperature))
   }
 
-  if not is_within(fluid, problem.wall_temperature) {
-    found.push(warn(fluid, :wall, problem.wall_temperature))
+  if problem.wall_temperature is some(wall) and not is_within(fluid, wall) {
+    found.push(warn(fluid, :wall, wall))
   }
 
   found
