@@ -202,6 +202,9 @@ pub data Transfer is Json {
   outlet_wall_temperature: F64? = none,  // for a pipe under a flux
 }
 
+// Of the wall temperatures that a flux gives, the one that's farthest from the fluid's.
+pub fn Transfer.far_wall(self) -> F64? { @outlet_wall_temperature else @wall_temperature }
+
 type Fraction = F64 where 0.0 <= it <= 1.0
 
 pub fn Flow.transfer(self, properties: Properties, nusselt: Nusselt) -> Transfer {

@@ -81,6 +81,8 @@ test "a flux of zero neither heats nor cools" {
 test "a flux may take the wall beyond the table, but not the mean" {
   hot = water_in_pipe(speed: 1.0, inlet: 300.0, flux: 3e5)
   expect summary(answer_of(hot).result) == "56548.67 343.19 372.02 393.61"
+  [warning] = answer_of(hot).warnings else panic("there's one warning")
+  expect warning.place is :wall and rounded(warning.temperature) == "393.61"
   expect failure(hot, "sieder-tate").contains("known_value")
 
   hotter = water_in_pipe(speed: 1.0, inlet: 300.0, flux: 1e6)

@@ -209,12 +209,12 @@ pub fn solve(fluid: Fluid, library: Library, problem: Problem) -> Calculation {
 
   // It warns of just those of its temperatures that are beyond the table.
   claim if result.outcome is :solved(answer) {
-    lists_warnings(fluid, problem, answer.result.outlet_temperature, answer.warnings)
+    lists_warnings(fluid, problem, answer.result, answer.warnings)
   }
 
   // So a student who gets no warning can take it that the table covers their whole problem.
   claim if result.outcome is :solved(answer) and answer.warnings.is_empty() {
-    covers_all(fluid, problem, answer.result.outlet_temperature)
+    covers_all(fluid, problem, answer.result)
   }
 
   // The table is never extrapolated.
@@ -389,7 +389,7 @@ fn outcome_at_rest(
     uncertainty_percent: chosen.uncertainty_percent,
     result: transfer,
     alternatives: alternatives(library, flow, last, trial),
-    warnings: warnings.list(fluid, flow.problem, transfer.outlet_temperature),
+    warnings: warnings.list(fluid, flow.problem, transfer),
   })
 }
 

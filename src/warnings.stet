@@ -1,7 +1,7 @@
 // Tells a student which of an answer's temperatures are beyond the fluid's table. The answer still
 // stands, since properties are read only at the mean.
 import json { Json }
-import ./flow { Problem }
+import ./flow { Problem, Transfer }
 import ./fluid { Fluid, covers, is_at }
 
 pub table Place | description: Str {
@@ -13,18 +13,21 @@ pub table Place | description: Str {
 pub data Warning { place: Place, temperature: F64, lowest: F64, highest: F64, explanation: Text }
 pub Warning is Json { place as "where" }
 
-// Whether this temperature, at this place, calls for a warning.
-spec fn is_beyond(fluid: Fluid, place: Place, temperature: F64) -> Bool {
+// Whether this temperature, at this place, calls for a warning. Only one that was worked out is
+// allowed rounding.
+spec fn is_beyond(fluid: Fluid, problem: Problem, place: Place, temperature: F64) -> Bool {
   (first, last) = (fluid.rows[0].temperature, fluid.rows[fluid.rows.size - 1].temperature)
   end = if temperature < first { first } else { last }
-  not covers(fluid, temperature) and not (place is :outlet and is_at(temperature, end))
+  is_worked_out = place is :outlet or place is :wall and problem.heat_flux is not none
+  not covers(fluid, temperature) and not (is_worked_out and is_at(temperature, end))
 }
 
-spec fn temperature_at(place: Place, problem: Problem, outlet: F64?) -> F64? {
+spec fn temperature_at(place: Place, problem: Problem, transfer: Transfer) -> F64? {
   match place {
     :fluid => problem.fluid_temperature
-    :outlet => outlet
-    :wall => problem.wall_temperature
+    :outlet => transfer.outlet_temperature
+    :wall if problem.heat_flux is none => problem.wall_temperature
+    :wall => transfer.far_wall()
   }
 }
 
@@ -32,47 +35,55 @@ spec fn temperature_at(place: Place, problem: Problem, outlet: F64?) -> F64? {
 pub spec fn lists_warnings(
   fluid: Fluid,
   problem: Problem,
-  outlet: F64?,
+  transfer: Transfer,
   listed: [Warning],
 ) -> Bool {
   opaque
   (every warning in listed {
-    identical(temperature_at(warning.place, problem, outlet), some(warning.temperature))
-      and is_beyond(fluid, warning.place, warning.temperature)
+    identical(temperature_at(warning.place, problem, transfer), some(warning.temperature))
+      and is_beyond(fluid, problem, warning.place, warning.temperature)
       and warning.lowest == fluid.rows[0].temperature
       and warning.highest == fluid.rows[fluid.rows.size - 1].temperature
   })
     and (every place: Place {
-      if temperature_at(place, problem, outlet) is some(value) and is_beyond(fluid, place, value) {
+      if temperature_at(place, problem, transfer) is some(value)
+          and is_beyond(fluid, problem, place, value) {
         any warning in listed { warning.place == place }
       }
     })
     and (every i in 1..listed.size { Int(listed[i - 1].place) < Int(listed[i].place) })
 }
 
-// Whether the table covers them all, give or take a microkelvin at the outlet.
-pub spec fn covers_all(fluid: Fluid, problem: Problem, outlet: F64?) -> Bool {
+// Whether the table covers them all, give or take a microkelvin in those that were worked out.
+pub spec fn covers_all(fluid: Fluid, problem: Problem, transfer: Transfer) -> Bool {
   opaque
   covers(fluid, problem.fluid_temperature)
     and (if problem.wall_temperature is some(wall) { covers(fluid, wall) })
-    and if outlet is some(value) { fluid.lowest() - 1e-6 <= value <= fluid.highest() + 1e-6 }
+    and nearly_covers(fluid, transfer.outlet_temperature)
+    and if problem.heat_flux is not none { nearly_covers(fluid, transfer.far_wall()) }
 }
 
-// Only a pipe has an outlet.
-pub fn list(fluid: Fluid, problem: Problem, outlet: F64?) -> List<Warning> {
-  claim lists_warnings(fluid, problem, outlet, result)
-  claim if result.is_empty() { covers_all(fluid, problem, outlet) }
+spec fn nearly_covers(fluid: Fluid, temperature: F64?) -> Bool {
+  if temperature is some(value) { fluid.lowest() - 1e-6 <= value <= fluid.highest() + 1e-6 }
+}
+
+pub fn list(fluid: Fluid, problem: Problem, transfer: Transfer) -> List<Warning> {
+  claim lists_warnings(fluid, problem, transfer, result)
+  claim if result.is_empty() { covers_all(fluid, problem, transfer) }
 
   var found = List<Warning>()
   if not is_within(fluid, problem.fluid_temperature) {
     found.push(warn(fluid, :fluid, problem.fluid_temperature))
   }
 
-  if outlet is some(temperature) and not is_within(fluid, fluid.snap_to_end(temperature)) {
-    found.push(warn(fluid, :outlet, temperature))
+  if transfer.outlet_temperature is some(outlet)
+      and not is_within(fluid, fluid.snap_to_end(outlet)) {
+    found.push(warn(fluid, :outlet, outlet))
   }
 
-  if problem.wall_temperature is some(wall) and not is_within(fluid, wall) {
+  if problem.wall_temperature is some(given) {
+    if not is_within(fluid, given) { found.push(warn(fluid, :wall, given)) }
+  } else if transfer.far_wall() is some(wall) and not is_within(fluid, fluid.snap_to_end(wall)) {
     found.push(warn(fluid, :wall, wall))
   }
 

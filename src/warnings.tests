@@ -63,12 +63,43 @@ test "an outlet that reaches the table's end gives no warning" {
   expect answer.result.outlet_temperature == 370.0 and answer.warnings.is_empty()
 }
 
+fn with_outlet(outlet_temperature: F64) -> Transfer {
+  Transfer { nusselt: 1.0, coefficient: 1.0, heat_rate: 1.0, outlet_temperature }
+}
+
 test "only an outlet is allowed rounding, and only a part in 1e12" {
   (end, outward) = each((280.0, -1.0), (370.0, 1.0))
   (near, beyond) = (end * (1.0 + outward * 0.9e-12), end * (1.0 + outward * 1.1e-12))
   next = end.nextafter(end + outward)
   problem = samples.pipe_problem(speed: 1.0, inlet: next, wall: next)
-  expect list(samples.water(), problem, near).map(warning => warning.place) == [:fluid, :wall]
-  expect list(samples.water(), problem, beyond).map(warning => (warning.place, warning.temperature))
+  expect list(samples.water(), problem, with_outlet(near)).map(warning => warning.place)
+    == [:fluid, :wall]
+  expect list(samples.water(), problem, with_outlet(beyond))
+      .map(warning => (warning.place, warning.temperature))
     == [(:fluid, next), (:outlet, beyond), (:wall, next)]
+}
+
+test "under a flux, the far wall is allowed the same rounding" {
+  (end, outward) = each((280.0, -1.0), (370.0, 1.0))
+  part = each(0.9e-12, 1.1e-12)
+  places: List<Place> = if part < 1e-12 { [] } else { [:wall] }
+  problem = Problem {
+    geometry: pipe(3.0),
+    speed: 1.0,
+    fluid_temperature: 300.0,
+    heat_flux: outward,
+  }
+
+  wall = end * (1.0 + outward * part)
+  in_pipe = Transfer {
+    ..with_outlet(300.0),
+    wall_temperature: 300.0,
+    outlet_wall_temperature: wall,
+  }
+
+  expect list(samples.water(), problem, in_pipe).map(warning => warning.place) == places
+
+  on_plate = Transfer { ..with_outlet(300.0), outlet_temperature: none, wall_temperature: wall }
+  found = list(samples.water(), Problem { ..problem, geometry: plate }, on_plate)
+  expect found.map(warning => warning.place) == places
 }
