@@ -1,5 +1,6 @@
 // Problems with a uniform heat flux. The expected numbers were worked out apart from the program.
 import json
+import ./correlation { Correlation }
 import ./flow { Geometry, Pipe, Plate, Problem, Transfer }
 import ./samples
 import ./selection { Library }
@@ -116,4 +117,45 @@ test "a plate whose fluid is beyond the table starts at its edge" {
 
   weak = air_over_plate(from: 240.0, flux: 100.0)
   expect weak.outcome is :outside_table(outside) and rounded(outside.temperature) == "243.94"
+}
+
+fn air_in_short_pipe(flux: F64, library: Library = samples.library()) -> Calculation {
+  geometry = Geometry.pipe(Pipe { diameter: 0.02, length: 0.2 })
+  problem = Problem { geometry, speed: 20.0, fluid_temperature: 300.0, heat_flux: flux }
+  solver.solve(samples.air(), library, problem)
+}
+
+fn constant(nusselt: Str) -> Correlation {
+  json.decode_strict<Correlation>(
+    `{"shape":"pipe","wall":"either","nusselt":`
+      + json.quote(nusselt)
+      + `,"ranges":[{"group":"Re","min":1}],"uncertainty_percent":50}`
+  )
+}
+
+test "a flux that needs a far wall below 1 K is impossible" {
+  calculation = air_in_short_pipe(-22_000.0)
+  :impossible(impossible) = calculation.outcome else panic("it's impossible")
+  expect rounded(impossible.temperature) == "-12.97" and impossible.explanation.contains("colder")
+
+  answer = answer_of(air_in_short_pipe(-21_000.0))
+  expect summary(answer.result) == "-263.89 264.08 19.40 1.44"
+  expect answer.warnings is [only] and only.place is :wall and rounded(only.temperature) == "1.44"
+}
+
+test "so is one that needs a far wall above 100,000 K" {
+  outcome = air_in_short_pipe(21_000.0, Map.of_pairs([("low", constant("0.1"))])).outcome
+  :impossible(impossible) = outcome else panic("it's impossible")
+  expect impossible.temperature > 100_000.0 and impossible.explanation.contains("hotter")
+}
+
+test "an alternative whose far wall is impossible is listed without its wall temperatures" {
+  // With the second, only the outlet's wall would be below 1 K.
+  (nusselt, difference) = each(("30", "-53.36"), ("63", "-2.05"))
+  var library = samples.library()
+  library["low"] = constant(nusselt)
+  low = answer_of(air_in_short_pipe(-21_000.0, library)).alternatives.last()
+    else panic("it's listed")
+  expect low.correlation == "low" and rounded(low.difference_percent) == difference
+  expect summary(low.result) == "-263.89 264.08 none none"
 }

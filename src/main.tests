@@ -338,6 +338,24 @@ test "wall temperatures and their estimates are sent under a flux, and only then
   })
 }
 
+test "an impossible flux gets only the far wall and why, with the working" with scenarios {
+  with_server(() => {
+    admin = log_in("admin")
+    store_examples(admin)
+    expect admin.put("/fluids/air", samples.air_json).status() == 201
+    reply = calculate(
+      `{"fluid":"air","geometry":{"shape":"pipe","diameter":0.02,"length":0.2},"speed":20,"fluid_temperature":300,"heat_flux":-22000}`
+    )
+    temperature = reply.json_at("outcome.temperature")
+    expect reply.status() == 200 and temperature.starts_with("-12.9")
+    expect reply.json_at("outcome")
+      == `{"status":"impossible","temperature":`
+        + temperature
+        + `,"explanation":"This heat flux would need a wall that's colder than 1 K."}`
+    expect reply.int_at("rounds.size") > 1 and reply.int_at("rejected.size") == 7
+  })
+}
+
 test "a problem gives a wall temperature or a flux within its limits, and not both" with scenarios {
   with_server(() => {
     store_examples(log_in("admin"))

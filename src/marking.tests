@@ -116,6 +116,7 @@ test "drawn problems have stand-ins, changes of correlation and every kind of ou
       :not_settled => "not settled"
       :no_valid_correlation => "none is valid"
       :outside_table(_) => "left the table"
+      :impossible(_) => "impossible"
     })
   }
 

@@ -8,6 +8,7 @@ import ./selection {
   Fit, Library, Rejection, is_preferred, lists_rejections, none_is_valid, none_stretches,
   stretches_to, validly_gives,
 }
+import ./units { Kelvin }
 import ./validity { Conditions, Nusselt }
 import ./warnings { Warning, covers_all, lists_warnings }
 
@@ -43,13 +44,23 @@ pub data Answer {
 }
 
 // What another valid correlation gives at the same final conditions. The difference is that of its
-// heat transfer coefficient from the answer's.
+// heat transfer coefficient from the answer's. If its far wall is impossible, its result has no
+// wall temperatures.
 pub data Alternative { correlation: Text, result: Transfer, difference_percent: F64 }
 
 // The temperature that was needed, and the ends of the fluid's table.
 pub data OutsideTable { temperature: F64, lowest: F64, highest: F64 }
 
-pub type Outcome = solved(Answer) | not_settled | no_valid_correlation | outside_table(OutsideTable)
+// The far wall that a flux would need.
+pub data Impossible { temperature: F64, explanation: Text }
+
+pub type Outcome =
+  | solved(Answer)
+  | not_settled
+  | no_valid_correlation
+  | outside_table(OutsideTable)
+  | impossible(Impossible)
+
 pub Outcome is Json { tag = :member("status") }
 
 // The final conditions are those of the last round, and `rejected` is judged by them. There are no
@@ -136,12 +147,21 @@ spec fn is_moving(fluid: Fluid, round: Round) -> Bool {
 }
 
 // Whether this is the one outcome that the last round calls for.
-spec fn follows_from(fluid: Fluid, last: Round, outcome: Outcome) -> Bool {
+spec fn follows_from(fluid: Fluid, flow: Flow, last: Round, outcome: Outcome) -> Bool {
   if is_moving(fluid, last) { return outcome is :not_settled }
   trial = last.trial else return outcome is :no_valid_correlation
   if not trial.is_valid { return outcome is :no_valid_correlation }
-  if covers(fluid, trial.next_temperature) { return outcome is :solved(_) }
-  reports_outside(fluid, trial.next_temperature, outcome)
+  if not covers(fluid, trial.next_temperature) {
+    return reports_outside(fluid, trial.next_temperature, outcome)
+  }
+
+  far_wall = flow.transfer(last.properties, trial.nusselt).far_wall()
+  if is_possible(far_wall) { return outcome is :solved(_) }
+  outcome is :impossible(impossible) and identical(far_wall, some(impossible.temperature))
+}
+
+spec fn is_possible(temperature: F64?) -> Bool {
+  if temperature is some(value) { 1.0 <= value <= 100_000.0 }
 }
 
 spec fn reports_outside(fluid: Fluid, needed: F64, outcome: Outcome) -> Bool {
@@ -161,7 +181,9 @@ spec fn quotes_its_correlation(library: Library, answer: Answer) -> Bool {
 // Whether the alternative's result is worked out at the same properties as the answer's, and its
 // difference is a percentage of the answer's. The coefficients have the Nusselt numbers' ratio.
 spec fn is_compared(flow: Flow, last: Round, chosen: F64, other: Alternative) -> Bool {
-  identical(other.result, flow.transfer(last.properties, other.result.nusselt))
+  whole = flow.transfer(last.properties, other.result.nusselt)
+  bare = Transfer { ..whole, wall_temperature: none, outlet_wall_temperature: none }
+  identical(other.result, if is_possible(whole.far_wall()) { whole } else { bare })
     and identical(other.difference_percent, (other.result.nusselt / chosen - 1.0) * 100.0)
 }
 
@@ -280,7 +302,8 @@ pub fn solve(fluid: Fluid, library: Library, problem: Problem) -> Calculation {
 
   // The working decides the outcome, so an answer that it reached is never withheld.
   claim match result.rounds.last() {
-    some(last) => follows_from(fluid, last, result.outcome)
+    some(last) =>
+      Flow.of(fluid, problem) is some(flow) and follows_from(fluid, flow, last, result.outcome)
     none => reports_outside(fluid, problem.first_estimate(fluid), result.outcome)
       and result.rejected.is_empty()
   }
@@ -381,8 +404,16 @@ fn outcome_at_rest(
     return outside_table(fluid, trial.next_temperature)
   }
 
-  chosen = library[trial.correlation]
   transfer = flow.transfer(last.properties, trial.nusselt)
+  if impossible_wall(transfer) is some(temperature) {
+    side = if temperature < 1.0 { "colder than 1 K" } else { "hotter than 100,000 K" }
+    return :impossible(Impossible {
+      temperature,
+      explanation: "This heat flux would need a wall that's {side}.",
+    })
+  }
+
+  chosen = library[trial.correlation]
   :solved(Answer {
     correlation: trial.correlation,
     formula: chosen.nusselt,
@@ -401,9 +432,20 @@ fn alternatives(library: Library, flow: Flow, last: Round, chosen: Trial) -> Lis
     selection.valid_fits(library, last.conditions).filter(fit => fit.name != chosen.correlation)
   others.map(fit => Alternative {
     correlation: fit.name,
-    result: flow.transfer(last.properties, fit.nusselt),
+    result: without_impossible_walls(flow.transfer(last.properties, fit.nusselt)),
     difference_percent: (fit.nusselt / chosen.nusselt - 1.0) * 100.0,
   })
+}
+
+// The far wall, if it's outside the limits on a temperature.
+fn impossible_wall(transfer: Transfer) -> F64? {
+  wall = try transfer.far_wall()
+  if Kelvin.of(wall) is none { wall } else { none }
+}
+
+fn without_impossible_walls(transfer: Transfer) -> Transfer {
+  if impossible_wall(transfer) is none { return transfer }
+  Transfer { ..transfer, wall_temperature: none, outlet_wall_temperature: none }
 }
 
 fn outside_table(fluid: Fluid, temperature: F64) -> Outcome {
