@@ -1,29 +1,44 @@
 // Random fluids, libraries and problems, of the kinds and sizes that a course might use.
+import math { pi }
 import random { Rng }
-import ./correlation { Correlation, Direction, Range, Shape }
+import ./correlation { Correlation, Direction, Range, Shape, WallKind, Walls }
 import ./flow { Geometry, Pipe, Plate, Problem }
 import ./fluid { Fluid, Properties }
 import ./formula
 import ./groups { Group }
-import ./model { Case, Entry, Law }
+import ./model { Case, Entry, Guess, Law }
 import ./samples
 
 pub type Substance = water | air | made_up
 
-pub fn case(edit rng: Rng, substance: Substance, is_pipe: Bool) -> Case {
+pub fn case(edit rng: Rng, substance: Substance, is_pipe: Bool, wall: WallKind) -> Case {
   fluid = match substance {
     :water => samples.water()
     :air => samples.air()
     :made_up => made_up_fluid(edit rng)
   }
 
-  var entries = examples()
-  for number in 0..rng.below(6) {
-    entries.push(made_up_entry(edit rng, "made-up-{number}", is_pipe))
+  (own, other): (Walls, Walls) = if wall is :flux {
+    (:flux, :temperature)
+  } else {
+    (:temperature, :flux)
   }
 
+  var entries = examples()
+  for number in 0..rng.below(6) {
+    walls: Walls = if rng.chance(0.5) { own } else { :either }
+    entries.push(made_up_entry(edit rng, "made-up-{number}", is_pipe, walls))
+  }
+
+  entries.push(made_up_entry(edit rng, "for-the-other-wall", is_pipe, other))
   rng.shuffle(edit entries)
-  Case { fluid, entries, problem: problem(edit rng, fluid, is_pipe) }
+  given = Case { fluid, entries, problem: problem(edit rng, fluid, is_pipe) }
+  if wall is :temperature { return given }
+
+  // Most fluxes keep the fluid within its table, and some are far too strong.
+  strength = between(edit rng, 0.1, if rng.chance(0.15) { 100.0 } else { 1.0 })
+  heat_flux = (strength * (mean_flux(given) else 100.0)).clamp(-1e9, 1e9)
+  Case { ..given, problem: Problem { ..given.problem, wall_temperature: none, heat_flux } }
 }
 
 // Each power of ten between the two is as likely as another.
@@ -71,6 +86,18 @@ fn problem(edit rng: Rng, fluid: Fluid, is_pipe: Bool) -> Problem {
   }
 }
 
+// The flux that the case's wall temperature gives in the first round, if that has a trial.
+fn mean_flux(given: Case) -> F64? {
+  guess = Guess { temperature: given.start(), wall: try given.problem.wall_temperature }
+  _ = try model.look_up(given.fluid.rows, guess.temperature, row => row.density)
+  area = match given.problem.geometry {
+    :pipe(pipe) => pi * pipe.diameter * pipe.length
+    :plate(plate) => plate.length * plate.width
+  }
+
+  given.heat(guess, try given.candidates(guess).first()?.nusselt).rate / area
+}
+
 // Some are a row's own, so that they meet the table's ends and each other. Some are outside it.
 fn temperature(edit rng: Rng, fluid: Fluid) -> F64 {
   if rng.chance(0.3) { return fluid.rows[rng.below(fluid.rows.size)].temperature }
@@ -97,13 +124,14 @@ fn examples() -> List<Entry> {
 }
 
 // A power law in two of the groups. Its uncertainty often ties with another correlation's.
-fn made_up_entry(edit rng: Rng, name: Text, is_pipe: Bool) -> Entry {
+fn made_up_entry(edit rng: Rng, name: Text, is_pipe: Bool, wall: Walls) -> Entry {
   groups = Group.all.filter(group => is_pipe or not group.is_for_pipes_only)
   factor = between(edit rng, 0.01, 10.0)
   exponents = rng.sample(groups, 2).map(group => (group, 1.5 * rng.float() - 0.5))
   powers = exponents.map(((group, exponent)) => "{group.symbol}^{exponent}").join(" * ")
   correlation = Correlation {
     shape: if is_pipe { :pipe } else { :plate },
+    wall,
     nusselt: formula.parse("{factor} * {powers}") else panic("it parses"),
     ranges: rng.sample(groups, 1 + rng.below(2)).map(group => range(edit rng, group)),
     only_when: if rng.chance(0.3) { rng.choice(Direction.all) } else { none },

@@ -630,6 +630,7 @@ test "a student gets the solver's result for their own problem and what's stored
     with scenarios {
   pipe = samples.pipe_problem(speed: 1.0, inlet: 300.0, wall: 350.0)
   plate = Problem { ..pipe, geometry: Geometry.plate(Plate { length: 0.2, width: 3.0 }) }
+  under_flux = Problem { ..pipe, wall_temperature: none, heat_flux: 2_000.0 }
   with_server(() => {
     admin = log_in("admin")
     var stored = Stored {}
@@ -642,7 +643,7 @@ test "a student gets the solver's result for their own problem and what's stored
       take_step(admin, edit stored, step)
       by_name = Map.of(stored.library.keys().sorted(), name => (copy name, stored.library[name]))
       for slot in Slot.all {
-        for problem in [pipe, plate] {
+        for problem in [pipe, plate, under_flux] {
           reply = calculate(`{"fluid":` + json.quote(slot.name) + "," + json.encode(problem)[1..])
           match stored.fluids.get(slot.name) {
             some(fluid) => expect reply.body == json.encode(solver.solve(fluid, by_name, problem))

@@ -1,15 +1,21 @@
 // Marks every number of a drawn problem's calculation against the model. Each round is marked at
 // its own temperature, so that rounding doesn't build up over 100 of them.
 import random
+import ./correlation { WallKind }
 import ./drawn { Substance }
 import ./flow { Transfer }
 import ./groups { Group }
-import ./model { Candidate, Case }
+import ./model { Candidate, Case, Guess }
 import ./solver { Answer, Calculation, Round }
 
 fn is_close(found: F64?, expected: F64?) -> Bool {
   wanted = expected else return found is none
   found is some(value) and value.is_near(wanted, 1e-9 * wanted.abs())
+}
+
+fn guess_of(case: Case, round: Round) -> Guess {
+  wall = (round.wall_estimate else case.problem.wall_temperature) else panic("it has no wall")
+  Guess { temperature: round.properties.temperature, wall }
 }
 
 fn solve_and_mark(case: Case) -> Calculation {
@@ -21,59 +27,69 @@ fn solve_and_mark(case: Case) -> Calculation {
   }
 
   var estimate = case.start()
+  var wall_estimate: F64? = case.problem.heat_flux.map(_ => case.problem.fluid_temperature)
   for round in calculation.rounds {
-    expect is_close(round.properties.temperature, estimate)
+    expect is_close(round.properties.temperature, estimate) and round.wall_estimate == wall_estimate
     mark_round(case, round)
     if round.trial is some(trial) {
       estimate = trial.next_temperature.clamp(case.fluid.lowest(), case.fluid.highest())
+      wall_estimate = trial.next_wall_temperature
     }
   }
 
-  temperature = last.properties.temperature
-  valid = case.candidates(temperature).filter(found => found.miss == 0.0)
+  guess = guess_of(case, last)
+  valid = case.candidates(guess).filter(found => found.miss == 0.0)
   listed =
     calculation.rejected.map(rejection => rejection.correlation) + valid.map(found => found.name)
   expect listed.sorted() == library.keys().sorted()
-  if calculation.outcome is :solved(answer) { mark_answer(case, temperature, valid, answer) }
+  if calculation.outcome is :solved(answer) { mark_answer(case, guess, valid, answer) }
+  if calculation.outcome is :impossible(impossible) {
+    heat = case.heat(guess, valid[0].nusselt)
+    expect not heat.is_possible() and is_close(impossible.temperature, heat.far_wall)
+  }
+
   calculation
 }
 
 fn mark_round(case: Case, round: Round) {
-  temperature = round.properties.temperature
-  groups = case.groups(temperature)
+  guess = guess_of(case, round)
+  groups = case.groups(guess)
   for group in Group.all {
     expect is_close(round.conditions.groups.get(group), groups.get(group))
   }
 
-  candidates = case.candidates(temperature)
+  candidates = case.candidates(guess)
   expect round.trial?.correlation == candidates.first()?.name
   trial = round.trial else return
-  (best, heat) = (candidates[0], case.heat(temperature, candidates[0].nusselt))
+  (best, heat) = (candidates[0], case.heat(guess, candidates[0].nusselt))
   expect trial.is_valid == (best.miss == 0.0) and is_close(trial.nusselt, best.nusselt)
   expect is_close(trial.coefficient, heat.coefficient)
   expect is_close(trial.next_temperature, heat.next_temperature)
+  expect is_close(trial.next_wall_temperature, heat.wall)
 }
 
-fn mark_answer(case: Case, temperature: F64, valid: [Candidate], answer: Answer) {
+fn mark_answer(case: Case, guess: Guess, valid: [Candidate], answer: Answer) {
   best = valid.first() else panic("no correlation is valid")
   expect answer.correlation == best.name and "{answer.formula}" == "{best.correlation.nusselt}"
   expect answer.uncertainty_percent == best.correlation.uncertainty_percent
-  mark_result(case, temperature, best.nusselt, answer.result)
+  expect case.heat(guess, best.nusselt).is_possible()
+  mark_result(case, guess, best.nusselt, answer.result)
   mark_warnings(case, answer)
 
   expect answer.alternatives.size == valid.size - 1
   for other in valid[1..] {
     listed = answer.alternatives.first_where(found => found.correlation == other.name)
       else panic("a valid correlation isn't compared")
-    mark_result(case, temperature, other.nusselt, listed.result)
+    mark_result(case, guess, other.nusselt, listed.result)
     ratio = listed.result.coefficient / answer.result.coefficient
     expect listed.difference_percent.is_near(100.0 * ratio - 100.0, 1e-9 * (1.0 + ratio))
   }
 }
 
 fn mark_warnings(case: Case, answer: Answer) {
+  far_wall = answer.result.outlet_wall_temperature else answer.result.wall_temperature
   expect answer.warnings.map(warning => (Text(warning.place.name), warning.temperature))
-    == case.beyond_table(answer.result.outlet_temperature)
+    == case.beyond_table(answer.result.outlet_temperature, far_wall)
   for warning in answer.warnings {
     expect warning.explanation.cut_text(" is ").0.contains(warning.place.name)
     expect warning.explanation.contains("above") == (warning.temperature > warning.highest)
@@ -81,33 +97,44 @@ fn mark_warnings(case: Case, answer: Answer) {
   }
 }
 
-fn mark_result(case: Case, temperature: F64, nusselt: F64, result: Transfer) {
-  heat = case.heat(temperature, nusselt)
+fn mark_result(case: Case, guess: Guess, nusselt: F64, result: Transfer) {
+  heat = case.heat(guess, nusselt)
   expect is_close(result.nusselt, nusselt) and is_close(result.coefficient, heat.coefficient)
   expect is_close(result.heat_rate, heat.rate) and is_close(result.outlet_temperature, heat.outlet)
+  (has_walls, is_pipe) = (heat.is_possible(), case.problem.geometry is :pipe(_))
+  expect is_close(result.wall_temperature, if has_walls { heat.wall } else { none })
+  expect is_close(
+    result.outlet_wall_temperature,
+    if has_walls and is_pipe { heat.far_wall } else { none },
+  )
 }
 
 test "the working, the answer and the comparisons agree with the model" (seed: u64) {
   var rng = random.new(seed)
   for substance in Substance.all {
-    for is_pipe in [true, false] { _ = solve_and_mark(drawn.case(edit rng, substance, is_pipe)) }
+    for is_pipe in [true, false] {
+      for wall in WallKind.all {
+        _ = solve_and_mark(drawn.case(edit rng, substance, is_pipe, wall))
+      }
+    }
   }
 }
 
 // The test above would pass if no drawn problem had an answer to mark. Many rightly have none,
 // since they start outside the table, or a made-up fluid's Pr is beyond the correlations' ranges.
 test "most drawn problems of each kind have an answer" {
-  (substance, is_pipe) = (each(Substance.all), each(true, false))
+  (substance, is_pipe, wall) = (each(Substance.all), each(true, false), each(WallKind.all))
   var rng = random.new(1)
   outcomes =
-    List.filled_by(100, _ => solve_and_mark(drawn.case(edit rng, substance, is_pipe)).outcome)
+    List.filled_by(100, _ => solve_and_mark(drawn.case(edit rng, substance, is_pipe, wall)).outcome)
   expect outcomes.count(outcome => outcome is :solved(_)) > 50
 }
 
 test "drawn problems have stand-ins, changes of correlation and every kind of outcome" {
+  (wall, kinds) = each((WallKind.temperature, 6), (WallKind.flux, 7))
   var rng = random.new(1), seen = Set<Text>()
   for _ in 0..1_000 {
-    Calculation { outcome, rounds, .. } = solve_and_mark(drawn.case(edit rng, :made_up, true))
+    Calculation { outcome, rounds, .. } = solve_and_mark(drawn.case(edit rng, :made_up, true, wall))
     (first, last) = (rounds.first()?.trial else continue, rounds.last()?.trial else continue)
     seen.add(match outcome {
       :solved(_) if not first.is_valid => "solved after a stand-in"
@@ -120,5 +147,5 @@ test "drawn problems have stand-ins, changes of correlation and every kind of ou
     })
   }
 
-  expect seen.size == 6
+  expect seen.size == kinds
 }

@@ -58,7 +58,14 @@ pub fn Case.read(self, temperature: F64, column: fn(Properties) -> F64) -> F64 {
 }
 
 pub fn Case.start(self) -> F64 {
-  @problem.fluid_temperature + if @problem.geometry is :plate(_) { @excess() / 2.0 } else { 0.0 }
+  if @problem.geometry is :pipe(_) { return @problem.fluid_temperature }
+  if @problem.heat_flux is none { return @problem.fluid_temperature + @excess() / 2.0 }
+  (first, last) = @ends()
+  min(max(@problem.fluid_temperature, first), last)
+}
+
+fn Case.ends(self) -> (F64, F64) {
+  (@fluid.rows[0].temperature, @fluid.rows[@fluid.rows.size - 1].temperature)
 }
 
 fn Case.given_wall(self) -> F64 { @problem.wall_temperature else panic("it's under a flux") }
@@ -66,13 +73,20 @@ fn Case.given_wall(self) -> F64 { @problem.wall_temperature else panic("it's und
 // How much warmer the wall is than the fluid.
 pub fn Case.excess(self) -> F64 { @given_wall() - @problem.fluid_temperature }
 
-fn Case.density(self) -> F64 { @read(@start(), row => row.density) }
+fn Case.density(self, temperature: F64) -> F64 {
+  is_moving = @problem.geometry is :plate(_) and @problem.heat_flux is not none
+  @read(if is_moving { temperature } else { @start() }, row => row.density)
+}
 
-pub fn Case.groups(self, temperature: F64) -> Values {
+// Where a round reads the fluid's properties, and the wall's temperature, given or estimated.
+pub data Guess { temperature: F64, wall: F64 }
+
+pub fn Case.groups(self, guess: Guess) -> Values {
+  Guess { temperature, wall } = guess
   viscosity = @read(temperature, row => row.viscosity)
-  kinematic = viscosity / @density()
+  kinematic = viscosity / @density(temperature)
   diffusivity = @read(temperature, row => row.conductivity)
-    / (@density() * @read(temperature, row => row.specific_heat))
+    / (@density(temperature) * @read(temperature, row => row.specific_heat))
 
   var groups = Values()
   groups[:prandtl] = kinematic / diffusivity
@@ -86,7 +100,7 @@ pub fn Case.groups(self, temperature: F64) -> Values {
       groups[:peclet] = @problem.speed * pipe.diameter / diffusivity
       groups[:graetz] = @problem.speed * pipe.diameter.powi(2) / (diffusivity * pipe.length)
       groups[:length_ratio] = pipe.length / pipe.diameter
-      if look_up(@fluid.rows, @given_wall(), row => row.viscosity) is some(at_wall) {
+      if look_up(@fluid.rows, wall, row => row.viscosity) is some(at_wall) {
         groups[:viscosity_ratio] = viscosity / at_wall
       }
     }
@@ -99,8 +113,8 @@ pub fn Case.groups(self, temperature: F64) -> Values {
 pub data Candidate { name: Text, correlation: Correlation, nusselt: F64, miss: F64 }
 
 // The best comes first.
-pub fn Case.candidates(self, temperature: F64) -> List<Candidate> {
-  groups = @groups(temperature)
+pub fn Case.candidates(self, guess: Guess) -> List<Candidate> {
+  groups = @groups(guess)
   @entries.filter_map(entry => @candidate(entry, groups)).sorted_by(found => {
     uncertainty: F64 = if found.miss == 0.0 { found.correlation.uncertainty_percent } else { 0.0 }
     (found.miss, uncertainty, found.name[..])
@@ -110,9 +124,12 @@ pub fn Case.candidates(self, temperature: F64) -> List<Candidate> {
 fn Case.candidate(self, entry: Entry, groups: Values) -> Candidate? {
   Entry { name, correlation, law } = entry
   if (correlation.shape is :pipe) != (@problem.geometry is :pipe(_)) { return none }
-  if correlation.wall is :flux { return none }
-  if correlation.only_when == :heating and @excess() <= 0.0 { return none }
-  if correlation.only_when == :cooling and @excess() >= 0.0 { return none }
+  if correlation.wall is :flux and @problem.heat_flux is none { return none }
+  if correlation.wall is :temperature and @problem.wall_temperature is none { return none }
+
+  inward: F64 = @problem.heat_flux else @excess()
+  if correlation.only_when == :heating and inward <= 0.0 { return none }
+  if correlation.only_when == :cooling and inward >= 0.0 { return none }
 
   var miss = 0.0
   for range in correlation.ranges {
@@ -126,13 +143,14 @@ fn Case.candidate(self, entry: Entry, groups: Values) -> Candidate? {
   if 1e-9 <= nusselt <= 1e12 { Candidate { name, correlation, nusselt, miss } } else { none }
 }
 
-// The name and value of each temperature that an answer with this outlet has to warn of.
-pub fn Case.beyond_table(self, outlet: F64?) -> List<(Text, F64)> {
-  (first, last) = (@fluid.rows[0].temperature, @fluid.rows[@fluid.rows.size - 1].temperature)
+// The name and value of each temperature that an answer with these has to warn of.
+pub fn Case.beyond_table(self, outlet: F64?, far_wall: F64?) -> List<(Text, F64)> {
+  (first, last) = @ends()
   candidates: List<(Text, F64?, F64)> = [
     ("fluid", @problem.fluid_temperature, 0.0),
     ("outlet", outlet, 1e-12),
-    ("wall", @given_wall(), 0.0),
+    ("wall", @problem.wall_temperature, 0.0),
+    ("wall", far_wall, 1e-12),
   ]
 
   candidates.filter_map(((name, given, slack)) => {
@@ -141,10 +159,20 @@ pub fn Case.beyond_table(self, outlet: F64?) -> List<(Text, F64)> {
   })
 }
 
-pub data Heat { coefficient: F64, rate: F64, outlet: F64?, next_temperature: F64 }
+pub data Heat {
+  coefficient: F64,
+  rate: F64,
+  outlet: F64?,
+  wall: F64? = none,
+  far_wall: F64? = none,
+  next_temperature: F64,
+}
 
-pub fn Case.heat(self, temperature: F64, nusselt: F64) -> Heat {
-  conductivity = @read(temperature, row => row.conductivity)
+pub fn Heat.is_possible(self) -> Bool { 1.0 <= (@far_wall else return true) <= 1e5 }
+
+pub fn Case.heat(self, guess: Guess, nusselt: F64) -> Heat {
+  if @problem.heat_flux is some(flux) { return @heat_from(flux, guess, nusselt) }
+  conductivity = @read(guess.temperature, row => row.conductivity)
   match @problem.geometry {
     :plate(plate) => Heat {
       coefficient: nusselt * conductivity / plate.length,
@@ -154,7 +182,7 @@ pub fn Case.heat(self, temperature: F64, nusselt: F64) -> Heat {
     }
     :pipe(pipe) => {
       // The program works from the heat that the fluid gains, and this from what crosses the wall.
-      decay = 4.0 * nusselt / @groups(temperature)[:graetz]
+      decay = 4.0 * nusselt / @groups(guess)[:graetz]
       log_mean = @excess() * -(-decay).expm1() / decay
       outlet = @given_wall() - @excess() * (-decay).exp()
       Heat {
@@ -162,6 +190,37 @@ pub fn Case.heat(self, temperature: F64, nusselt: F64) -> Heat {
         rate: nusselt * conductivity * pi * pipe.length * log_mean,
         outlet,
         next_temperature: (@problem.fluid_temperature + outlet) / 2.0,
+      }
+    }
+  }
+}
+
+fn Case.heat_from(self, flux: F64, guess: Guess, nusselt: F64) -> Heat {
+  conductivity = @read(guess.temperature, row => row.conductivity)
+  from = @problem.fluid_temperature
+  match @problem.geometry {
+    :plate(plate) => {
+      excess = flux * plate.length / conductivity / nusselt
+      Heat {
+        coefficient: nusselt * conductivity / plate.length,
+        rate: flux * plate.width * plate.length,
+        outlet: none,
+        wall: from + excess,
+        far_wall: from + excess,
+        next_temperature: from + excess / 2.0,
+      }
+    }
+    :pipe(pipe) => {
+      // The program works from the mass flow, and this from the groups, in units of qD/k.
+      unit = flux * pipe.diameter / conductivity
+      (rise, excess) = (unit * 4.0 / @groups(guess)[:graetz], unit / nusselt)
+      Heat {
+        coefficient: nusselt * conductivity / pipe.diameter,
+        rate: flux * pipe.length * pipe.diameter * pi,
+        outlet: from + rise,
+        wall: from + rise / 2.0 + excess,
+        far_wall: from + rise + excess,
+        next_temperature: from + rise / 2.0,
       }
     }
   }

@@ -259,6 +259,7 @@ test "the most extreme inputs give finite numbers, and heat never runs uphill" (
       Text(source),
       Correlation {
         shape: if is_pipe { :pipe } else { :plate },
+        wall: :either,
         nusselt: formula.parse(source) else panic("it parses"),
         ranges: [Range { group: :reynolds, min: 0.0 }],
         uncertainty_percent: if (source == "1e12") == is_heated { 1.0 } else { 2.0 },
@@ -272,5 +273,16 @@ test "the most extreme inputs give finite numbers, and heat never runs uphill" (
   if calculation.outcome is :solved(answer) {
     expect (answer.result.heat_rate > 0.0) == is_heated
     if answer.result.outlet_temperature is some(outlet) { expect 1.0 <= outlet <= 100_000.0 }
+  }
+
+  for strength in [1e-300, 1e-9, 1.0, 1e9] {
+    heat_flux = if is_heated { strength } else { -strength }
+    for from in [1.0, 300.0, 100_000.0] {
+      under_flux =
+        solve(fluid, library, Problem { geometry, speed, fluid_temperature: from, heat_flux })
+      expect json.decode<Calculation>(json.encode(under_flux)) == under_flux
+      :solved(answer) = under_flux.outcome else continue
+      expect (answer.result.heat_rate > 0.0) == is_heated
+    }
   }
 }
