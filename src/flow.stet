@@ -58,12 +58,13 @@ pub fn Problem.first_wall_estimate(self) -> F64? {
 }
 
 fn Problem.direction(self) -> Direction? {
-  drive = match @wall() {
-    :temperature(wall) => wall - @fluid_temperature
-    :flux(flux) => flux
+  (value, neutral): (F64, F64) = match @wall() {
+    :temperature(wall) => (wall, @fluid_temperature)
+    :flux(flux) => (flux, 0.0)
   }
 
-  if drive > 0.0 { :heating } else if drive < 0.0 { :cooling } else { none }
+  if value == neutral { return none }
+  if value > neutral { :heating } else { :cooling }
 }
 
 // The length that Re and Nu are based on.
@@ -85,6 +86,7 @@ pub type Flow {
 // Whether the conditions have the problem's shape and kind of wall, and say what that does to its
 // fluid.
 pub spec fn has_kind_of(problem: Problem, conditions: Conditions) -> Bool {
+  opaque
   (conditions.shape is :pipe) == (problem.geometry is :pipe(_))
     and (conditions.shape is :plate) == (problem.geometry is :plate(_))
     and match conditions.wall {
@@ -130,20 +132,20 @@ pub spec fn has_groups_of(
     }
 }
 
+// Whether a pipe's mass flux comes from this fluid's density at its inlet.
+pub spec fn is_of_fluid(flow: Flow, fluid: Fluid) -> Bool {
+  if flow.problem.geometry is :pipe(_) {
+    fluid.properties_at(flow.problem.fluid_temperature) is some(inlet)
+      and identical(flow.mass_flux, inlet.density * flow.problem.speed)
+  }
+}
+
 // Returns none if the first estimate is outside the fluid's table.
 pub fn Flow.of(fluid: Fluid, problem: Problem) -> Flow? {
   claim (result is not none) == covers(fluid, problem.first_estimate(fluid))
 
-  // The flow is the problem's, and so are its conditions at any estimate.
-  claim if result is some(flow) { identical(flow.problem, problem) }
   claim if result is some(flow) {
-    every at: Properties, wall_estimate: F64? {
-      if problem.heat_flux is none or wall_estimate is not none {
-        conditions = flow.conditions(fluid, at, wall_estimate)
-        has_kind_of(problem, conditions)
-          and has_groups_of(fluid, problem, at, wall_estimate, conditions.groups)
-      }
-    }
+    identical(flow.problem, problem) and is_of_fluid(flow, fluid)
   }
 
   start = try fluid.properties_at(problem.first_estimate(fluid))
@@ -156,6 +158,11 @@ pub fn Flow.conditions(
   properties: Properties,
   wall_estimate: F64?,
 ) -> Conditions {
+  claim has_kind_of(@problem, result)
+  claim if is_of_fluid(self, fluid) and (@problem.heat_flux is none or wall_estimate is not none) {
+    has_groups_of(fluid, @problem, properties, wall_estimate, result.groups)
+  }
+
   claim if (@problem.wall_temperature else wall_estimate) is some(temperature) {
     (result.groups.viscosity_ratio is not none)
       == (@problem.geometry is :pipe(_) and covers(fluid, temperature))
@@ -205,11 +212,59 @@ pub data Transfer is Json {
 // Of the wall temperatures that a flux gives, the one that's farthest from the fluid's.
 pub fn Transfer.far_wall(self) -> F64? { @outlet_wall_temperature else @wall_temperature }
 
+// Whether the heat rate is the flux times the area, each wall is q/h from the fluid beside it, and
+// the right one counts as the far wall.
+pub spec fn follows_flux(problem: Problem, flux: F64, transfer: Transfer) -> Bool {
+  opaque
+  (from, excess) = (problem.fluid_temperature, flux / transfer.coefficient)
+  match problem.geometry {
+    :pipe(pipe) => identical(transfer.heat_rate, flux * (pi * pipe.diameter * pipe.length))
+      and transfer.outlet_temperature is some(outlet)
+      and transfer.wall_temperature is some(wall)
+      and is_beside_mean(wall, from, outlet, excess)
+      and identical(transfer.outlet_wall_temperature, some(outlet + excess))
+      and identical(transfer.far_wall(), transfer.outlet_wall_temperature)
+    :plate(plate) => identical(transfer.heat_rate, flux * (plate.length * plate.width))
+      and identical(transfer.wall_temperature, some(from + excess))
+      and identical(transfer.far_wall(), transfer.wall_temperature)
+  }
+}
+
+// Whether the wall is `excess` from the mean of the inlet and the outlet, apart from rounding. That
+// is only small if the outlet and its wall are possible temperatures.
+spec fn is_beside_mean(wall: F64, inlet: F64, outlet: F64, excess: F64) -> Bool {
+  if 1.0 <= outlet <= 100_000.0 and 1.0 <= outlet + excess <= 100_000.0 {
+    (wall - ((inlet + outlet) / 2.0 + excess)).abs() <= 1e-9
+  }
+}
+
+// Whether b is at least a under heating, and at most a under cooling. With no flux they're equal.
+spec fn is_toward(flux: F64, a: F64, b: F64) -> Bool {
+  (if flux >= 0.0 { a <= b }) and (if flux <= 0.0 { b <= a })
+}
+
+// Whether the heat rate and the fluid go the flux's way, and each wall is on the side of the fluid
+// that drives it.
+pub spec fn runs_from_hot_to_cold(from: F64, flux: F64, transfer: Transfer) -> Bool {
+  wall = transfer.wall_temperature else return false
+  is_toward(flux, 0.0, transfer.heat_rate)
+    and is_toward(flux, from, wall)
+    and if transfer.outlet_temperature is some(outlet) {
+      transfer.outlet_wall_temperature is some(far_wall)
+        and is_toward(flux, from, outlet)
+        and is_toward(flux, outlet, far_wall)
+        and is_toward(flux, wall, far_wall)
+    }
+}
+
 type Fraction = F64 where 0.0 <= it <= 1.0
 
 pub fn Flow.transfer(self, properties: Properties, nusselt: Nusselt) -> Transfer {
   claim result.nusselt == nusselt
   claim (result.outlet_temperature is not none) == (@problem.geometry is :pipe(_))
+  claim (result.wall_temperature is not none) == (@problem.heat_flux is not none)
+  claim (result.outlet_wall_temperature is not none)
+    == (@problem.heat_flux is not none and @problem.geometry is :pipe(_))
   claim match @problem.geometry {
     :pipe(pipe) => result.coefficient == nusselt * properties.conductivity / pipe.diameter
     :plate(plate) => result.coefficient == nusselt * properties.conductivity / plate.length
@@ -224,19 +279,24 @@ pub fn Flow.transfer(self, properties: Properties, nusselt: Nusselt) -> Transfer
   }
 
   claim result.coefficient.is_finite() and result.heat_rate.is_finite()
+  claim if @problem.heat_flux is some(flux) {
+    follows_flux(@problem, flux, result) and runs_from_hot_to_cold(inlet, flux, result)
+  }
 
   coefficient = nusselt * properties.conductivity / @problem.geometry.scale()
+  prove 1e-28 <= coefficient <= 1e31
+  from = @problem.fluid_temperature
   match (@problem.geometry, @problem.wall()) {
     (:plate(plate), :temperature(wall)) => Transfer {
       nusselt,
       coefficient,
-      heat_rate: coefficient * plate.length * plate.width * (wall - @problem.fluid_temperature),
+      heat_rate: coefficient * plate.length * plate.width * (wall - from),
     }
     (:plate(plate), :flux(flux)) => Transfer {
       nusselt,
       coefficient,
       heat_rate: flux * (plate.length * plate.width),
-      wall_temperature: @problem.fluid_temperature + flux / coefficient,
+      wall_temperature: from + flux / coefficient,
     }
     (:pipe(pipe), :temperature(wall)) => {
       capacity_rate = @capacity_rate(pipe, properties)
@@ -245,31 +305,64 @@ pub fn Flow.transfer(self, properties: Properties, nusselt: Nusselt) -> Transfer
       // The fluid approaches the wall's temperature exponentially along the pipe. The prover can't
       // follow expm1, so the fraction's range is checked at run time.
       approach: Fraction = -(-transfer_units).expm1()
-      rise = (wall - @problem.fluid_temperature) * approach
+      rise = (wall - from) * approach
+      prove if from <= wall { wall - from >= 0.0 }
+      prove if from >= wall { wall - from <= 0.0 }
+      prove is_toward(wall - from, 0.0, rise)
+      prove -1e6 <= rise <= 1e6
       Transfer {
         nusselt,
         coefficient,
         heat_rate: capacity_rate * rise,
-        outlet_temperature: @problem.fluid_temperature + rise,
+        outlet_temperature: from + rise,
       }
     }
     (:pipe(pipe), :flux(flux)) => {
       heat_rate = flux * (pi * pipe.diameter * pipe.length)
-      outlet = @problem.fluid_temperature + heat_rate / @capacity_rate(pipe, properties)
+      (rise, excess) = (heat_rate / @capacity_rate(pipe, properties), flux / coefficient)
+      prove -1e28 <= heat_rate <= 1e28 and is_toward(flux, 0.0, heat_rate)
+      outlet = from + rise
+      proof keeps_order(flux, from, rise, excess)
+      proof half_the_rise(from, rise, excess)
       Transfer {
         nusselt,
         coefficient,
         heat_rate,
         outlet_temperature: outlet,
-        wall_temperature: (@problem.fluid_temperature + outlet) / 2.0 + flux / coefficient,
-        outlet_wall_temperature: outlet + flux / coefficient,
+        wall_temperature: from + rise / 2.0 + excess,
+        outlet_wall_temperature: outlet + excess,
       }
     }
   }
 }
 
+// Rounding never swaps two of a pipe's temperatures.
+proof fn keeps_order(flux: F64, inlet: Kelvin, rise: F64, excess: F64) {
+  require is_toward(flux, 0.0, rise), is_toward(flux, 0.0, excess)
+
+  spec outlet = inlet + rise
+  spec wall = inlet + rise / 2.0 + excess
+  claim is_toward(flux, inlet, outlet) and is_toward(flux, outlet, outlet + excess)
+  claim is_toward(flux, inlet, wall) and is_toward(flux, wall, outlet + excess)
+
+  prove is_toward(flux, 0.0, rise / 2.0) and is_toward(flux, rise / 2.0, rise)
+  prove is_toward(flux, inlet, inlet + rise / 2.0) and is_toward(flux, inlet + rise / 2.0, outlet)
+}
+
+proof fn half_the_rise(inlet: Kelvin, rise: F64, excess: F64) {
+  claim is_beside_mean(inlet + rise / 2.0 + excess, inlet, inlet + rise, excess)
+
+  outlet = inlet + rise
+  if 1.0 <= outlet <= 100_000.0 and 1.0 <= outlet + excess <= 100_000.0 {
+    prove -2e5 <= rise <= 2e5
+    prove -2e5 <= excess <= 2e5
+  }
+}
+
 // The mass flow times the specific heat, in W/K.
 fn Flow.capacity_rate(self, pipe: Pipe, properties: Properties) -> F64 {
+  claim 1e-47 <= result <= 1e47
+
   mass_flow = @mass_flux * pi * pipe.diameter * pipe.diameter / 4.0
   mass_flow * properties.specific_heat
 }

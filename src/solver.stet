@@ -1,7 +1,9 @@
 // Repeats a calculation until the temperature at which properties are read settles, and under a
 // flux the wall's too.
 import json { Json }
-import ./flow { Flow, Problem, Transfer, has_groups_of, has_kind_of }
+import ./flow {
+  Flow, Problem, Transfer, follows_flux, has_groups_of, has_kind_of, runs_from_hot_to_cold,
+}
 import ./fluid { Fluid, Properties, covers, is_within_rows }
 import ./formula { Formula }
 import ./selection {
@@ -75,15 +77,19 @@ spec fn has_settled(fluid: Fluid, flow: Flow, last: Round, answer: Answer) -> Bo
     and identical(answer.result, flow.transfer(last.properties, answer.result.nusselt))
     and covers(fluid, flow.next_estimate(fluid, answer.result))
     and (flow.next_estimate(fluid, answer.result) - last.properties.temperature).abs() <= 0.0001
-    and if flow.problem.heat_flux is not none {
-      last.wall_estimate is some(estimate)
-        and answer.result.wall_temperature is some(wall)
-        and (wall - estimate).abs() <= 0.0001
-    }
+    and if flow.problem.heat_flux is not none { wall_has_settled(last, answer.result) }
+}
+
+spec fn wall_has_settled(last: Round, transfer: Transfer) -> Bool {
+  opaque
+  last.wall_estimate is some(estimate)
+    and transfer.wall_temperature is some(wall)
+    and (wall - estimate).abs() <= 0.0001
 }
 
 // This goes by the answer's own numbers, as a marker would, and not by the solver's estimate.
 spec fn is_at_mean(fluid: Fluid, problem: Problem, last: Round, transfer: Transfer) -> Bool {
+  opaque
   far_end: F64? = match problem.geometry {
     :pipe(_) => transfer.outlet_temperature
     :plate(_) if problem.heat_flux is none => problem.wall_temperature
@@ -92,6 +98,15 @@ spec fn is_at_mean(fluid: Fluid, problem: Problem, last: Round, transfer: Transf
 
   other = far_end else return false
   (fluid.halfway(problem.fluid_temperature, other) - last.properties.temperature).abs() <= 0.0001
+}
+
+proof fn rests_at_mean(fluid: Fluid, flow: Flow, last: Round, trial: Trial, transfer: Transfer) {
+  require (transfer.outlet_temperature is not none) == (flow.problem.geometry is :pipe(_))
+  require (transfer.wall_temperature is not none) == (flow.problem.heat_flux is not none)
+  require identical(trial.next_temperature, flow.next_estimate(fluid, transfer))
+  require (next_start(fluid, trial) - last.properties.temperature).abs() <= 0.0001
+
+  claim if covers(fluid, trial.next_temperature) { is_at_mean(fluid, flow.problem, last, transfer) }
 }
 
 spec fn is_read_from(fluid: Fluid, properties: Properties) -> Bool {
@@ -205,6 +220,19 @@ spec fn lists_alternatives(
     })
 }
 
+spec fn is_all_possible(transfer: Transfer) -> Bool {
+  is_possible(transfer.outlet_temperature)
+    and is_possible(transfer.wall_temperature)
+    and is_possible(transfer.outlet_wall_temperature)
+}
+
+// This goes by what the student sent, and not by any round's conditions.
+spec fn suits_wall(library: Library, problem: Problem, name: Text) -> Bool {
+  library.get(name) is some(correlation)
+    and (if correlation.wall is :temperature { problem.wall_temperature is not none })
+    and (if correlation.wall is :flux { problem.heat_flux is not none })
+}
+
 pub fn solve(fluid: Fluid, library: Library, problem: Problem) -> Calculation {
   // The answer's correlation is valid at the final conditions.
   claim if result.outcome is :solved(answer) {
@@ -227,6 +255,31 @@ pub fn solve(fluid: Fluid, library: Library, problem: Problem) -> Calculation {
       and every other in answer.alternatives {
         is_compared(flow, last, answer.result.nusselt, other)
       }
+  }
+
+  // A formula for the other kind of wall is never used.
+  claim every round in result.rounds {
+    if round.trial is some(trial) { suits_wall(library, problem, trial.correlation) }
+  }
+
+  claim if result.outcome is :solved(answer) {
+    suits_wall(library, problem, answer.correlation)
+      and every other in answer.alternatives { suits_wall(library, problem, other.correlation) }
+  }
+
+  // A flux sets the heat rate, heat runs from hot to cold, and no result's temperature is absurd.
+  claim if result.outcome is :solved(answer) and problem.heat_flux is some(flux) {
+    follows_flux(problem, flux, answer.result)
+      and runs_from_hot_to_cold(problem.fluid_temperature, flux, answer.result)
+  }
+
+  claim if result.outcome is :solved(answer) and problem.heat_flux is not none {
+    is_all_possible(answer.result)
+      and every other in answer.alternatives { is_all_possible(other.result) }
+  }
+
+  claim if result.outcome is :impossible(impossible) {
+    problem.heat_flux is not none and not is_possible(impossible.temperature)
   }
 
   // It warns of just those of its temperatures that are beyond the table.
@@ -252,6 +305,11 @@ pub fn solve(fluid: Fluid, library: Library, problem: Problem) -> Calculation {
   // The working starts from the first estimate, and goes on only while that moves.
   claim if result.rounds.first() is some(first) {
     first.properties.temperature == problem.first_estimate(fluid)
+      and if first.wall_estimate is some(wall) { wall == problem.fluid_temperature }
+  }
+
+  claim every round in result.rounds {
+    (round.wall_estimate is none) == (problem.heat_flux is none)
   }
 
   claim if problem.geometry is :plate(_) and problem.heat_flux is none { result.rounds.size <= 1 }
@@ -319,11 +377,29 @@ pub fn solve(fluid: Fluid, library: Library, problem: Problem) -> Calculation {
     // The rounds so far form a chain that hasn't come to rest, and `estimate` is its next link.
     invariant is_chained(fluid, rounds) and every round in rounds { is_moving(fluid, round) }
     invariant every round in rounds { is_read_from(fluid, round.properties) }
+    invariant (wall_estimate is none) == (problem.heat_flux is none)
+    invariant rounds.size < max_rounds
+    invariant if problem.geometry is :plate(_) and problem.heat_flux is none { rounds.is_empty() }
+    invariant every round in rounds { (round.wall_estimate is none) == (problem.heat_flux is none) }
+    invariant every round in rounds { has_kind_of(problem, round.conditions) }
+    invariant every round in rounds {
+      has_groups_of(fluid, problem, round.properties, round.wall_estimate, round.conditions.groups)
+    }
+
+    invariant every round in rounds { is_worked_out(fluid, flow, round) }
+    invariant every round in rounds { tries_the_best(library, round) }
+    invariant every round in rounds {
+      if round.trial is some(trial) { suits_wall(library, problem, trial.correlation) }
+    }
+
     invariant match rounds.last() {
       some(last) => last.trial is some(trial)
         and identical(estimate, next_start(fluid, trial))
+        and identical(wall_estimate, trial.next_wall_temperature)
         and rounds[0].properties.temperature == problem.first_estimate(fluid)
+        and identical(rounds[0].wall_estimate, problem.first_wall_estimate())
       none => identical(estimate, problem.first_estimate(fluid))
+        and identical(wall_estimate, problem.first_wall_estimate())
     }
 
     properties = fluid.properties_at(estimate) else panic("every estimate is within the table")
@@ -336,9 +412,19 @@ pub fn solve(fluid: Fluid, library: Library, problem: Problem) -> Calculation {
     // next round is at the table's edge instead.
     next = trial.next_temperature.clamp(fluid.lowest(), fluid.highest())
     prove identical(next, next_start(fluid, trial))
-    is_at_rest = is_steady(estimate, next) and is_steady(wall_estimate, trial.next_wall_temperature)
+    prove identical(estimate, round.properties.temperature)
+    is_at_rest = (next - estimate).abs() <= tolerance and is_wall_at_rest(round, trial)
     prove is_moving(fluid, round) == not is_at_rest
+    prove if problem.geometry is :plate(_) and problem.heat_flux is none { next == estimate }
+    prove 1.0 <= estimate <= 100_000.0
+    prove if next == estimate { (next - estimate).abs() <= tolerance }
+    prove if covers(fluid, trial.next_temperature) { identical(next, trial.next_temperature) }
     if is_at_rest {
+      spec transfer = flow.transfer(properties, trial.nusselt)
+      prove identical(trial.next_wall_temperature, transfer.wall_temperature)
+      prove if problem.heat_flux is not none { wall_has_settled(round, transfer) }
+      prove identical(trial.next_temperature, flow.next_estimate(fluid, transfer))
+      proof rests_at_mean(fluid, flow, round, trial, transfer)
       return conclude(outcome_at_rest(fluid, library, flow, round, trial), library, rounds)
     }
 
@@ -348,10 +434,10 @@ pub fn solve(fluid: Fluid, library: Library, problem: Problem) -> Calculation {
   }
 }
 
-// A temperature that isn't estimated has nothing to settle.
-fn is_steady(estimate: F64?, next: F64?) -> Bool {
-  before = estimate else return true
-  next is some(after) and (after - before).abs() <= tolerance
+// A wall whose temperature is given has nothing to settle.
+fn is_wall_at_rest(round: Round, trial: Trial) -> Bool {
+  estimate = round.wall_estimate else return true
+  trial.next_wall_temperature is some(next) and (next - estimate).abs() <= tolerance
 }
 
 // An early estimate may fall where no correlation is valid, though one is valid at the end, so the
@@ -366,6 +452,7 @@ fn work_round(
   claim identical(result.properties, properties) and identical(result.wall_estimate, wall_estimate)
   claim identical(result.conditions, flow.conditions(fluid, properties, wall_estimate))
   claim tries_the_best(library, result) and is_worked_out(fluid, flow, result)
+  claim if result.trial is some(trial) { suits_wall(library, flow.problem, trial.correlation) }
 
   conditions = flow.conditions(fluid, properties, wall_estimate)
   best = selection.best_valid(library, conditions)
@@ -427,6 +514,12 @@ fn outcome_at_rest(
 fn alternatives(library: Library, flow: Flow, last: Round, chosen: Trial) -> List<Alternative> {
   claim lists_alternatives(library, last.conditions, chosen.correlation, result)
   claim every other in result { is_compared(flow, last, chosen.nusselt, other) }
+
+  // A flux gives them all the answer's outlet.
+  spec outlet = flow.transfer(last.properties, chosen.nusselt).outlet_temperature
+  claim if flow.problem.heat_flux is not none and is_possible(outlet) {
+    every other in result { is_all_possible(other.result) }
+  }
 
   others =
     selection.valid_fits(library, last.conditions).filter(fit => fit.name != chosen.correlation)
