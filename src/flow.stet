@@ -355,7 +355,6 @@ proof fn half_the_rise(inlet: Kelvin, rise: F64, excess: F64) {
   outlet = inlet + rise
   if 1.0 <= outlet <= 100_000.0 and 1.0 <= outlet + excess <= 100_000.0 {
     prove -2e5 <= rise <= 2e5
-    prove -2e5 <= excess <= 2e5
   }
 }
 

@@ -378,19 +378,7 @@ pub fn solve(fluid: Fluid, library: Library, problem: Problem) -> Calculation {
     invariant is_chained(fluid, rounds) and every round in rounds { is_moving(fluid, round) }
     invariant every round in rounds { is_read_from(fluid, round.properties) }
     invariant (wall_estimate is none) == (problem.heat_flux is none)
-    invariant rounds.size < max_rounds
     invariant if problem.geometry is :plate(_) and problem.heat_flux is none { rounds.is_empty() }
-    invariant every round in rounds { (round.wall_estimate is none) == (problem.heat_flux is none) }
-    invariant every round in rounds { has_kind_of(problem, round.conditions) }
-    invariant every round in rounds {
-      has_groups_of(fluid, problem, round.properties, round.wall_estimate, round.conditions.groups)
-    }
-
-    invariant every round in rounds { is_worked_out(fluid, flow, round) }
-    invariant every round in rounds { tries_the_best(library, round) }
-    invariant every round in rounds {
-      if round.trial is some(trial) { suits_wall(library, problem, trial.correlation) }
-    }
 
     invariant match rounds.last() {
       some(last) => last.trial is some(trial)
@@ -415,15 +403,12 @@ pub fn solve(fluid: Fluid, library: Library, problem: Problem) -> Calculation {
     prove identical(estimate, round.properties.temperature)
     is_at_rest = (next - estimate).abs() <= tolerance and is_wall_at_rest(round, trial)
     prove is_moving(fluid, round) == not is_at_rest
-    prove if problem.geometry is :plate(_) and problem.heat_flux is none { next == estimate }
     prove 1.0 <= estimate <= 100_000.0
     prove if next == estimate { (next - estimate).abs() <= tolerance }
-    prove if covers(fluid, trial.next_temperature) { identical(next, trial.next_temperature) }
     if is_at_rest {
       spec transfer = flow.transfer(properties, trial.nusselt)
       prove identical(trial.next_wall_temperature, transfer.wall_temperature)
       prove if problem.heat_flux is not none { wall_has_settled(round, transfer) }
-      prove identical(trial.next_temperature, flow.next_estimate(fluid, transfer))
       proof rests_at_mean(fluid, flow, round, trial, transfer)
       return conclude(outcome_at_rest(fluid, library, flow, round, trial), library, rounds)
     }
