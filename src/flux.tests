@@ -48,7 +48,8 @@ test "a heated pipe's wall is found, and so is each alternative's" {
   expect answer.correlation == "gnielinski" and calculation.rounds.size == 4
   expect summary(answer.result) == "18849.56 314.40 326.38 333.58" and answer.warnings.is_empty()
   compared = answer.alternatives.map(other => {
-    "{other.correlation} {rounded(other.difference_percent)} {rounded(other.result.wall_temperature)}"
+    wall = rounded(other.result.wall_temperature)
+    "{other.correlation} {rounded(other.difference_percent)} {wall}"
   })
 
   expect compared == ["dittus-boelter-heating -8.57 328.18", "sieder-tate 1.33 326.13"]
@@ -63,6 +64,14 @@ test "the wall's viscosity follows the wall's estimate" {
   expect answer.correlation == "sieder-tate" and rounded(answer.result.wall_temperature) == "326.14"
   ratios = calculation.rounds.map(round => round.conditions.groups.viscosity_ratio)
   expect ratios.size == 6 and ratios[0] == 1.0 and ratios[5]?.to_fixed(4) == "1.4146"
+}
+
+test "there's no answer if the fluid's estimate settles but the wall's doesn't" {
+  flipping = any_pipe("200 + 100 * tanh(99 * (0.75 - mu_over_mu_wall))")
+  Calculation { outcome, rounds, .. } =
+    water_in_pipe(1.0, 350.0, -1e5, Map.of_pairs([("flipping", flipping)]))
+  expect outcome is :not_settled and rounds.size == 100
+  expect rounds[98].properties.temperature.is_near(rounds[99].properties.temperature, 1e-9)
 }
 
 test "a negative flux cools the fluid" {
@@ -125,7 +134,7 @@ fn air_in_short_pipe(flux: F64, library: Library = samples.library()) -> Calcula
   solver.solve(samples.air(), library, problem)
 }
 
-fn constant(nusselt: Str) -> Correlation {
+fn any_pipe(nusselt: Str) -> Correlation {
   json.decode_strict<Correlation>(
     `{"shape":"pipe","wall":"either","nusselt":`
       + json.quote(nusselt)
@@ -144,7 +153,7 @@ test "a flux that needs a far wall below 1 K is impossible" {
 }
 
 test "so is one that needs a far wall above 100,000 K" {
-  outcome = air_in_short_pipe(21_000.0, Map.of_pairs([("low", constant("0.1"))])).outcome
+  outcome = air_in_short_pipe(21_000.0, Map.of_pairs([("low", any_pipe("0.1"))])).outcome
   :impossible(impossible) = outcome else panic("it's impossible")
   expect impossible.temperature > 100_000.0 and impossible.explanation.contains("hotter")
 }
@@ -153,7 +162,7 @@ test "an alternative whose far wall is impossible is listed without its wall tem
   // With the second, only the outlet's wall would be below 1 K.
   (nusselt, difference) = each(("30", "-53.36"), ("63", "-2.05"))
   var library = samples.library()
-  library["low"] = constant(nusselt)
+  library["low"] = any_pipe(nusselt)
   low = answer_of(air_in_short_pipe(-21_000.0, library)).alternatives.last()
     else panic("it's listed")
   expect low.correlation == "low" and rounded(low.difference_percent) == difference

@@ -45,22 +45,44 @@ fn longest_table() -> Text {
   `{"rows":[` + rows.join(",") + "]}"
 }
 
-// Its Nusselt number jumps at Re = 45000, so a flow near there never settles. A tower of powers
-// fills the rest of its 500 bytes.
-fn costliest_correlation() -> Text {
-  nusselt = "2+1000*(1+tanh(Re-45000))+0*Pr" + "^.9".repeat(156)
+// This jumps at Re = 45000, so a flow near there never settles.
+const jumps_with_flow = "2+1000*(1+tanh(Re-45000))"
+
+// Under a strong cooling flux, this makes the wall flip between two temperatures.
+const jumps_with_wall = "200+100*tanh(99*(.75-mu_over_mu_wall))"
+
+// A tower of powers fills the rest of the formula's 500 bytes.
+fn costliest_correlation(wall: Str, formula: Str) -> Text {
+  nusselt = "{formula}+0*Pr" + "^.9".repeat((495 - formula.size) / 3)
   ranges = List.filled(20, Text(`{"group":"Re","min":1}`)).join(",")
-  `{"shape":"pipe","uncertainty_percent":5,"nusselt":"` + nusselt + `","ranges":[` + ranges + "]}"
+  `{"shape":"pipe","wall":"`
+    + wall
+    + `","uncertainty_percent":5,"nusselt":"`
+    + nusselt
+    + `","ranges":[`
+    + ranges
+    + "]}"
 }
 
-fn calculate(api: web.Client, speed: Int) -> Calculation {
+fn calculate(api: web.Client, speed: Int, given: Str, value: Int) -> Calculation {
   problem = json.object()
     .put("fluid", "water")
     .object("geometry", json.object().put("shape", "pipe").put("diameter", 0.02).put("length", 3))
     .put("speed", speed)
     .put("fluid_temperature", 350)
-    .put("wall_temperature", 290)
+    .put(given, value)
   api.post_json<Calculation>("/calculations", problem.finish())
+}
+
+fn expect_solved(calculation: Calculation) {
+  outcome = calculation.outcome
+  if outcome.status != "solved" or outcome.alternatives.size != 199 { panic("it wasn't solved") }
+}
+
+fn expect_unsettled(calculation: Calculation) {
+  if calculation.outcome.status != "not_settled" or calculation.rounds.size != 100 {
+    panic("it didn't take every round")
+  }
 }
 
 fn put(api: web.Client, path: Url, body: Str) {
@@ -78,20 +100,22 @@ fn main() {
   admin.auth = web.bearer_from_secret(copy token, url)
   put(admin, "/fluids/water", longest_table())
   for number in 0..200 {
-    put(admin, "/correlations/{number}", costliest_correlation())
+    put(admin, "/correlations/{number}", costliest_correlation("temperature", jumps_with_flow))
   }
 
   _ = exec.stop(server, :kill, 0s)
   server = start()
   if student.get_json<Names>("/correlations").names.size != 200 { panic("a correlation is lost") }
 
-  solved = calculate(student, speed: 5).outcome
-  if solved.status != "solved" or solved.alternatives.size != 199 { panic("it wasn't solved") }
+  expect_solved(calculate(student, 5, "wall_temperature", 290))
+  expect_unsettled(calculate(student, 1, "wall_temperature", 290))
 
-  unsettled = calculate(student, speed: 1)
-  if unsettled.outcome.status != "not_settled" or unsettled.rounds.size != 100 {
-    panic("it didn't take every round")
+  for number in 0..200 {
+    put(admin, "/correlations/{number}", costliest_correlation("flux", jumps_with_wall))
   }
+
+  expect_solved(calculate(student, 1, "heat_flux", 1_000))
+  expect_unsettled(calculate(student, 1, "heat_flux", -100_000))
 
   // On Windows, :term is a kill.
   stopped = exec.stop(server, :term, 10s)

@@ -30,12 +30,18 @@ fn log_in(url: Url, name: Str) -> web.Client {
   web.Client { site: web.site(url), auth: web.bearer_from_secret(copy token, url) }
 }
 
+fn heat_with_flux(url: Url) -> Text {
+  problem: Text = `{"fluid":"water","geometry":{"shape":"pipe","diameter":0.02,"length":3},`
+    + `"speed":1,"fluid_temperature":300,"heat_flux":100000}`
+  web.Client { site: web.site(url) }.post_json<json.RawJson>("/calculations", problem).text()
+}
+
 fn main() {
   io.make_folders("data")
   for (name, contents) in old_store { io.save("data/{name}", contents) }
 
   url = settings.url("URL") else panic("URL isn't set")
-  server = start()
+  var server = start()
   _ = log_in(url, "admin").get_json<json.RawJson>("/instructors")
   pat = log_in(url, "pat")
   for (name, rows) in [("air", 6), ("water", 10)] {
@@ -49,5 +55,26 @@ fn main() {
     if not shown.text().contains(`"wall":"temperature"`) { panic("its wall isn't a temperature") }
   }
 
+  reply = heat_with_flux(url)
+  unsolved = json.parse(reply)
+  if unsolved.at("outcome").at("status").text() != "no_valid_correlation"
+      or reply.count("wall_estimate") != 1
+      or reply.contains("trial")
+      or reply.count(`{"condition":"wall","needs":"temperature"}`) != 5 {
+    panic("an unmarked correlation wasn't rejected for its wall")
+  }
+
+  marked =
+    pat.get_json<json.RawJson>("/correlations/gnielinski").text().replace("temperature", "either")
+  _ = pat.request("/correlations/gnielinski", web.Request {
+    method: "PUT",
+    body: :bytes("application/json", copy marked.bytes),
+  })
+
+  _ = exec.stop(server, :kill, 0s)
+  server = start()
+  later = heat_with_flux(url)
+  wall = json.parse(later).at("outcome").at("result").at("wall_temperature").float()
+  if wall.to_fixed(2) != "326.38" { panic("the marked correlation gave the wrong wall") }
   _ = exec.stop(server, :kill, 0s)
 }
