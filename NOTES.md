@@ -1,7 +1,7 @@
 # Notes
 
 ## Open questions about the spec
-None.
+- What should a student get who names a correlation that isn't valid for their problem? The ticket says that the answer is the named one's, but rules 1 and 9 outrank it, and rule 11 forbids another. So there's no answer, and the status is `named_not_valid`, since `no_valid_correlation` would be false whenever another is valid.
 
 ## Rules that must always hold
 1. The formula behind my answer is valid at the final conditions, and so is every formula that it's compared with.
@@ -14,17 +14,20 @@ None.
 8. Nobody but the admin that the server was started with can remove an admin, and nobody can remove that one.
 9. A formula for the other kind of wall never gives my answer, an alternative or a line of my working.
 10. Under a flux, my answer's heat rate is the flux times the area, heat runs from hot to cold, and no result has a temperature outside 1 to 100,000 K.
+11. If I name a correlation, no other one gives my answer or a line of my working.
 
 ## Other rules
 - The wall has one temperature all over, or one heat flux. A `wall_temperature` or `heat_flux` that's null counts as left out.
+- A problem may name a stored `correlation`, which is used in place of the least uncertain one. A null counts as left out. Alternatives and rejections still come from the whole library.
 - Every correlation's properties are read at the same estimate: the mean of a pipe's inlet and outlet, or a plate's film temperature. A given wall temperature fixes the second, so that plate takes one round.
 - Under a flux, a plate starts at the fluid's temperature, or the table's nearer edge if that's beyond it. Each round reads every property, density included, at its own estimate.
 - Under a flux, the first `wall_estimate` is the fluid's temperature, and each later one is the last trial's `next_wall_temperature`. It's never moved to the table's edge, even by a rounding, and the working may show one below absolute zero.
-- The estimate follows one path from a pipe's inlet, and no correlation is iterated by itself. So a flow that enters laminar and comes to rest in transition gets no answer.
+- The estimate follows one path from a pipe's inlet, and no correlation is iterated by itself unless it's named. So a flow that enters laminar and comes to rest in transition gets no answer.
 - A range includes its ends. A group within a part in 1e12 of an end is at that end, so the working may show an `L_over_D` of 9.999999999999998 for a correlation that needs 10.
 - Properties are interpolated linearly. Only the estimate has to be in the table, and a pipe's inlet, whose density sets the mass flow. A wall outside the table rules out just the correlations that need `mu_over_mu_wall`. Under a flux, that goes by each round's `wall_estimate`.
 - A correlation's conditions are checked in the order shape, wall, direction, ranges, result.
 - In a round where no correlation is valid, the one whose ranges are missed by the least stands in, marked `is_valid: false`. It never gives an answer.
+- A named correlation that misses only the bounds of its ranges is still tried, marked `is_valid: false`, and gives the answer if it's valid once the estimate comes to rest. If anything else rules it out in a round, that round has no trial and is the last. Under a flux, that includes an early `wall_estimate` beyond the table, if it needs `mu_over_mu_wall`.
 - An estimate that overshoots the table is moved back to its edge. If it still points outside from there, there's no answer. A mean that's beyond the edge by no more than a part in 1e12 is on it.
 - An answer is kept even if its fluid, outlet or wall is beyond the table, with a warning for each. A table includes its ends. An outlet or a far wall within a part in 1e12 of an end is at that end, and given temperatures are taken exactly. An alternative's temperatures give no warning.
 - Alternatives are evaluated at the answer's final conditions.
