@@ -142,6 +142,7 @@ test "drawn problems have stand-ins, changes of correlation and every kind of ou
       :solved(_) => "solved"
       :not_settled => "not settled"
       :no_valid_correlation => "none is valid"
+      :named_not_valid => "the named one isn't valid"
       :outside_table(_) => "left the table"
       :impossible(_) => "impossible"
     })

@@ -126,3 +126,15 @@ pub fn nearest_miss(library: Library, conditions: Conditions) -> Fit? {
 
   misses.min_by(((distance, fit)) => (distance, fit.name[..]))?.1
 }
+
+// The correlation for a round to try, and whether it's valid. An early estimate may fall outside
+// ranges that hold at the end, so until then the named one, or else the nearest, stands in.
+pub fn choose(library: Library, named: Text?, conditions: Conditions) -> (Fit, Bool)? {
+  if named is some(name) {
+    (_, nusselt) = try validity.stretch(library[name], conditions)
+    return (Fit { name, nusselt }, validity.judge(library[name], conditions) is :valid(_))
+  }
+
+  if best_valid(library, conditions) is some(best) { return (best, true) }
+  (try nearest_miss(library, conditions), false)
+}

@@ -60,6 +60,7 @@ pub type Outcome =
   | solved(Answer)
   | not_settled
   | no_valid_correlation
+  | named_not_valid
   | outside_table(OutsideTable)
   | impossible(Impossible)
 
@@ -126,6 +127,23 @@ spec fn tries_the_best(library: Library, round: Round) -> Bool {
   }
 }
 
+// Whether the round tries the named correlation, and says whether it's valid. It tries nothing only
+// if more than the bounds of its ranges rule that one out.
+spec fn tries_the_named(library: Library, name: Text, round: Round) -> Bool {
+  named = library.get(name) else return false
+  trial = round.trial else return not validity.can_stretch(named, round.conditions)
+  trial.correlation == name
+    and stretches_to(library, round.conditions, name, trial.nusselt)
+    and trial.is_valid == validity.is_valid(named, round.conditions)
+}
+
+spec fn tries_the_right_one(library: Library, named: Text?, round: Round) -> Bool {
+  match named {
+    some(name) => tries_the_named(library, name, round)
+    none => tries_the_best(library, round)
+  }
+}
+
 // Whether the trial's other numbers follow from its Nusselt number and its own round's properties.
 spec fn is_worked_out(fluid: Fluid, flow: Flow, round: Round) -> Bool {
   trial = round.trial else return true
@@ -162,10 +180,22 @@ spec fn is_moving(fluid: Fluid, round: Round) -> Bool {
 }
 
 // Whether this is the one outcome that the last round calls for.
-spec fn follows_from(fluid: Fluid, flow: Flow, last: Round, outcome: Outcome) -> Bool {
+spec fn follows_from(
+  fluid: Fluid,
+  flow: Flow,
+  named: Text?,
+  last: Round,
+  outcome: Outcome,
+) -> Bool {
   if is_moving(fluid, last) { return outcome is :not_settled }
-  trial = last.trial else return outcome is :no_valid_correlation
-  if not trial.is_valid { return outcome is :no_valid_correlation }
+  says_invalid = if named is none {
+    outcome is :no_valid_correlation
+  } else {
+    outcome is :named_not_valid
+  }
+
+  trial = last.trial else return says_invalid
+  if not trial.is_valid { return says_invalid }
   if not covers(fluid, trial.next_temperature) {
     return reports_outside(fluid, trial.next_temperature, outcome)
   }
@@ -233,17 +263,20 @@ spec fn suits_wall(library: Library, problem: Problem, name: Text) -> Bool {
     and (if correlation.wall is :flux { problem.heat_flux is not none })
 }
 
-pub fn solve(fluid: Fluid, library: Library, problem: Problem) -> Calculation {
+// If a correlation is named, it's used in place of the least uncertain one.
+pub fn solve(fluid: Fluid, library: Library, problem: Problem, named: Text? = none) -> Calculation {
+  require if named is some(name) { library.has(name) }
+
   // The answer's correlation is valid at the final conditions.
   claim if result.outcome is :solved(answer) {
     result.rounds.last() is some(last)
       and validly_gives(library, last.conditions, answer.correlation, answer.result.nusselt)
   }
 
-  // It's the least uncertain of those that are, and is shown as it was stored.
+  // Unless one is named, it's the least uncertain of those that are. It's shown as it was stored.
   claim if result.outcome is :solved(answer) {
     result.rounds.last() is some(last)
-      and is_preferred(library, last.conditions, answer.correlation)
+      and (if named is none { is_preferred(library, last.conditions, answer.correlation) })
       and quotes_its_correlation(library, answer)
   }
 
@@ -317,7 +350,7 @@ pub fn solve(fluid: Fluid, library: Library, problem: Problem) -> Calculation {
   claim every i in 0..result.rounds.size - 1 { is_moving(fluid, result.rounds[i]) }
 
   // Each line of the working is right, and the last one is the answer's.
-  claim every round in result.rounds { tries_the_best(library, round) }
+  claim every round in result.rounds { tries_the_right_one(library, named, round) }
   claim if Flow.of(fluid, problem) is some(flow) {
     every round in result.rounds { is_worked_out(fluid, flow, round) }
   }
@@ -360,8 +393,8 @@ pub fn solve(fluid: Fluid, library: Library, problem: Problem) -> Calculation {
 
   // The working decides the outcome, so an answer that it reached is never withheld.
   claim match result.rounds.last() {
-    some(last) =>
-      Flow.of(fluid, problem) is some(flow) and follows_from(fluid, flow, last, result.outcome)
+    some(last) => Flow.of(fluid, problem) is some(flow)
+      and follows_from(fluid, flow, named, last, result.outcome)
     none => reports_outside(fluid, problem.first_estimate(fluid), result.outcome)
       and result.rejected.is_empty()
   }
@@ -391,10 +424,10 @@ pub fn solve(fluid: Fluid, library: Library, problem: Problem) -> Calculation {
     }
 
     properties = fluid.properties_at(estimate) else panic("every estimate is within the table")
-    round = work_round(fluid, library, flow, properties, wall_estimate)
+    round = work_round(fluid, library, named, flow, properties, wall_estimate)
     rounds.push(round)
 
-    trial = round.trial else return conclude(:no_valid_correlation, library, rounds)
+    trial = round.trial else return conclude(not_valid(named), library, rounds)
 
     // An early estimate may overshoot the table on the way to an answer that's inside it, so the
     // next round is at the table's edge instead.
@@ -406,6 +439,7 @@ pub fn solve(fluid: Fluid, library: Library, problem: Problem) -> Calculation {
     prove 1.0 <= estimate <= 100_000.0
     prove if next == estimate { (next - estimate).abs() <= tolerance }
     if is_at_rest {
+      if not trial.is_valid { return conclude(not_valid(named), library, rounds) }
       spec transfer = flow.transfer(properties, trial.nusselt)
       prove identical(trial.next_wall_temperature, transfer.wall_temperature)
       prove if problem.heat_flux is not none { wall_has_settled(round, transfer) }
@@ -425,29 +459,26 @@ fn is_wall_at_rest(round: Round, trial: Trial) -> Bool {
   trial.next_wall_temperature is some(next) and (next - estimate).abs() <= tolerance
 }
 
-// An early estimate may fall where no correlation is valid, though one is valid at the end, so the
-// nearest stands in until then.
 fn work_round(
   fluid: Fluid,
   library: Library,
+  named: Text?,
   flow: Flow,
   properties: Properties,
   wall_estimate: F64?,
 ) -> Round {
   claim identical(result.properties, properties) and identical(result.wall_estimate, wall_estimate)
   claim identical(result.conditions, flow.conditions(fluid, properties, wall_estimate))
-  claim tries_the_best(library, result) and is_worked_out(fluid, flow, result)
+  claim tries_the_right_one(library, named, result) and is_worked_out(fluid, flow, result)
   claim if result.trial is some(trial) { suits_wall(library, flow.problem, trial.correlation) }
 
   conditions = flow.conditions(fluid, properties, wall_estimate)
-  best = selection.best_valid(library, conditions)
-  is_valid = best is not none
-  fit = best else selection.nearest_miss(library, conditions)
+  choice = selection.choose(library, named, conditions)
   Round {
     properties,
     wall_estimate,
     conditions,
-    trial: fit.map(found => try_fit(fluid, flow, properties, found, is_valid)),
+    trial: choice.map(((fit, is_valid)) => try_fit(fluid, flow, properties, fit, is_valid)),
   }
 }
 
@@ -463,7 +494,13 @@ fn try_fit(fluid: Fluid, flow: Flow, properties: Properties, fit: Fit, is_valid:
   }
 }
 
-// The outcome once the estimate has stopped moving, which it may have done at the table's edge.
+// Others may be valid where a named correlation isn't, so that has an outcome of its own.
+fn not_valid(named: Text?) -> Outcome {
+  if named is none { :no_valid_correlation } else { :named_not_valid }
+}
+
+// The outcome once a valid trial's estimate has stopped moving, which it may have done at the
+// table's edge.
 fn outcome_at_rest(
   fluid: Fluid,
   library: Library,
@@ -471,7 +508,6 @@ fn outcome_at_rest(
   last: Round,
   trial: Trial,
 ) -> Outcome {
-  if not trial.is_valid { return :no_valid_correlation }
   if fluid.properties_at(trial.next_temperature) is none {
     return outside_table(fluid, trial.next_temperature)
   }
