@@ -318,6 +318,71 @@ test "a student gets the answer, the working, the comparison and the rejections"
   })
 }
 
+// The problem, with this JSON as its `correlation`.
+fn naming(problem: Str, value: Str) -> Text { `{"correlation":` + value + "," + problem[1..] }
+
+test "a student names a correlation for one problem, and null names none" with scenarios {
+  with_server(() => {
+    store_examples(log_in("admin"))
+    picked = calculate(heated_water).body
+    reply = calculate(naming(heated_water, `"dittus-boelter-heating"`))
+    expect reply.status() == 200
+      and reply.text_at("outcome.correlation") == "dittus-boelter-heating"
+    expect reply.json_at("outcome.result.outlet_temperature").starts_with("325.7")
+    expect reply.text_at("outcome.alternatives.0.correlation") == "gnielinski"
+
+    expect calculate(heated_water).body == picked
+    expect calculate(naming(heated_water, "null")).body == picked
+    expect calculate(naming(heated_water, `"gnielinski"`)).body == picked
+  })
+}
+
+test "a student who names an invalid correlation gets no answer, and is told why" with scenarios {
+  with_server(() => {
+    store_examples(log_in("admin"))
+    reply = calculate(naming(heated_water, `"hausen"`))
+    expect reply.status() == 200 and reply.json_at("outcome") == `{"status":"named_not_valid"}`
+    expect reply.text_at("rejected.1.correlation") == "hausen"
+    expect reply.text_at("rejected.1.explanation") == "It needs Re <= 2300."
+    expect reply.int_at("rejected.size") == 6 and not reply.contains("heat_rate")
+  })
+}
+
+test "a correlation that's malformed, unknown or deleted is refused" with scenarios {
+  with_server(() => {
+    admin = log_in("admin")
+    store_examples(admin)
+    expect admin.delete("/correlations/dittus-boelter-heating").status() == 204
+
+    // The second problem starts outside the table, so it has no round to use a correlation in.
+    for problem in [Text(heated_water), heated_water.replace(":300", ":27")] {
+      for value in [`"colburn"`, `"Dittus Boelter"`, `""`, "5", `"dittus-boelter-heating"`] {
+        reply = calculate(naming(problem, value))
+        expect reply.status() == 400 and reply.text_at("field") == "correlation"
+      }
+    }
+  })
+}
+
+test "a student whose correlation is being deleted gets its answer or a refusal" with scenarios {
+  with_server(() => {
+    admin = log_in("admin")
+    store_examples(admin)
+    problem = naming(heated_water, `"sieder-tate"`)
+    (named, picked) =
+      (calculate(problem).body, calculate(heated_water).text_at("outcome.correlation"))
+    replies = simulate(only: [], () => tasks.map_index(3, i => match i {
+      0 => admin.delete("/correlations/sieder-tate")
+      1 => calculate(problem)
+      else => calculate(heated_water)
+    }))
+
+    expect replies[0].status() == 204 and replies[2].text_at("outcome.correlation") == picked
+    expect replies[1].body == named or replies[1].body == calculate(problem).body
+    expect calculate(problem).status() == 400
+  })
+}
+
 fn water_under_flux(flux: Str) -> Text {
   heated_water.replace(`"wall_temperature":350`, `"heat_flux":` + flux)
 }
@@ -644,10 +709,17 @@ test "a student gets the solver's result for their own problem and what's stored
       by_name = Map.of(stored.library.keys().sorted(), name => (copy name, stored.library[name]))
       for slot in Slot.all {
         for problem in [pipe, plate, under_flux] {
-          reply = calculate(`{"fluid":` + json.quote(slot.name) + "," + json.encode(problem)[1..])
+          body = `{"fluid":` + json.quote(slot.name) + "," + json.encode(problem)[1..]
+          (reply, named) = (calculate(body), calculate(naming(body, `"b"`)))
           match stored.fluids.get(slot.name) {
             some(fluid) => expect reply.body == json.encode(solver.solve(fluid, by_name, problem))
             none => expect reply.status() == 400
+          }
+
+          if stored.fluids.get(slot.name) is some(fluid) and by_name.has("b") {
+            expect named.body == json.encode(solver.solve(fluid, by_name, problem, "b"))
+          } else {
+            expect named.status() == 400
           }
         }
       }
@@ -690,6 +762,7 @@ fn set_up_course(name: Str) -> Customer {
   (instructor, spare) = (log_in(name), log_in(name))
   store_examples(instructor)
   _ = instructor.post("/calculations", heated_water)
+  _ = instructor.post("/calculations", naming(heated_water, `"sieder-tate"`))
 
   former_id = add_instructor(admin, "former-{name}").text_at("id")
   former = log_in("former-{name}")
