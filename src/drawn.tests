@@ -41,6 +41,18 @@ pub fn case(edit rng: Rng, substance: Substance, is_pipe: Bool, wall: WallKind) 
   Case { ..given, problem: Problem { ..given.problem, wall_temperature: none, heat_flux } }
 }
 
+// The same case, naming a correlation. It's mostly one for the problem's shape and wall.
+pub fn with_name(edit rng: Rng, given: Case) -> Case {
+  (is_pipe, is_flux) = (given.problem.geometry is :pipe(_), given.problem.heat_flux is not none)
+  likely = given.entries.filter(entry => {
+    Correlation { shape, wall, .. } = entry.correlation
+    (shape is :pipe) == is_pipe and (wall is :either or (wall is :flux) == is_flux)
+  })
+
+  pool = if rng.chance(0.9) { likely } else { given.entries }
+  Case { ..given, named: pool[rng.below(pool.size)].name }
+}
+
 // Each power of ten between the two is as likely as another.
 fn between(edit rng: Rng, low: F64, high: F64) -> F64 { low * (high / low).pow(rng.float()) }
 

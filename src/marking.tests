@@ -20,7 +20,7 @@ fn guess_of(case: Case, round: Round) -> Guess {
 
 fn solve_and_mark(case: Case) -> Calculation {
   library = Map.of(case.entries, entry => (entry.name, entry.correlation))
-  calculation = solver.solve(case.fluid, library, case.problem)
+  calculation = solver.solve(case.fluid, library, case.problem, case.named)
   last = calculation.rounds.last() else {
     expect model.look_up(case.fluid.rows, case.start(), row => row.density) is none
     return calculation
@@ -42,10 +42,15 @@ fn solve_and_mark(case: Case) -> Calculation {
   listed =
     calculation.rejected.map(rejection => rejection.correlation) + valid.map(found => found.name)
   expect listed.sorted() == library.keys().sorted()
-  if calculation.outcome is :solved(answer) { mark_answer(case, guess, valid, answer) }
-  if calculation.outcome is :impossible(impossible) {
-    heat = case.heat(guess, valid[0].nusselt)
-    expect not heat.is_possible() and is_close(impossible.temperature, heat.far_wall)
+  match calculation.outcome {
+    :solved(answer) => mark_answer(case, guess, valid, answer)
+    :impossible(impossible) => {
+      heat = case.heat(guess, validly_tried(case, guess).nusselt)
+      expect not heat.is_possible() and is_close(impossible.temperature, heat.far_wall)
+    }
+    :no_valid_correlation => expect case.named is none and valid.is_empty()
+    :named_not_valid => expect calculation.rejected.any(found => found.correlation == case.named)
+    :not_settled | :outside_table(_) => {}
   }
 
   calculation
@@ -58,18 +63,24 @@ fn mark_round(case: Case, round: Round) {
     expect is_close(round.conditions.groups.get(group), groups.get(group))
   }
 
-  candidates = case.candidates(guess)
-  expect round.trial?.correlation == candidates.first()?.name
-  trial = round.trial else return
-  (best, heat) = (candidates[0], case.heat(guess, candidates[0].nusselt))
+  tried = case.tried(guess)
+  expect round.trial?.correlation == tried?.name
+  (trial, best) = (round.trial else return, tried else return)
+  heat = case.heat(guess, best.nusselt)
   expect trial.is_valid == (best.miss == 0.0) and is_close(trial.nusselt, best.nusselt)
   expect is_close(trial.coefficient, heat.coefficient)
   expect is_close(trial.next_temperature, heat.next_temperature)
   expect is_close(trial.next_wall_temperature, heat.wall)
 }
 
+fn validly_tried(case: Case, guess: Guess) -> Candidate {
+  tried = case.tried(guess) else panic("no correlation is tried")
+  expect tried.miss == 0.0
+  tried
+}
+
 fn mark_answer(case: Case, guess: Guess, valid: [Candidate], answer: Answer) {
-  best = valid.first() else panic("no correlation is valid")
+  best = validly_tried(case, guess)
   expect answer.correlation == best.name and "{answer.formula}" == "{best.correlation.nusselt}"
   expect answer.uncertainty_percent == best.correlation.uncertainty_percent
   expect case.heat(guess, best.nusselt).is_possible()
@@ -77,7 +88,7 @@ fn mark_answer(case: Case, guess: Guess, valid: [Candidate], answer: Answer) {
   mark_warnings(case, answer)
 
   expect answer.alternatives.size == valid.size - 1
-  for other in valid[1..] {
+  for other in valid.filter(found => found.name != best.name) {
     listed = answer.alternatives.first_where(found => found.correlation == other.name)
       else panic("a valid correlation isn't compared")
     mark_result(case, guess, other.nusselt, listed.result)
@@ -114,7 +125,9 @@ test "the working, the answer and the comparisons agree with the model" (seed: u
   for substance in Substance.all {
     for is_pipe in [true, false] {
       for wall in WallKind.all {
-        _ = solve_and_mark(drawn.case(edit rng, substance, is_pipe, wall))
+        case = drawn.case(edit rng, substance, is_pipe, wall)
+        _ = solve_and_mark(case)
+        _ = solve_and_mark(drawn.with_name(edit rng, case))
       }
     }
   }
@@ -149,4 +162,23 @@ test "drawn problems have stand-ins, changes of correlation and every kind of ou
   }
 
   expect seen.size == kinds
+}
+
+test "drawn names give answers that the service wouldn't have picked, and both kinds of refusal" {
+  (is_pipe, wall) = (each(true, false), each(WallKind.all))
+  var rng = random.new(1), seen = Set<Text>()
+  for _ in 0..300 {
+    case = drawn.case(edit rng, :water, is_pipe, wall)
+    :solved(picked) = solve_and_mark(case).outcome else continue
+    Calculation { outcome, rounds, .. } = solve_and_mark(drawn.with_name(edit rng, case))
+    seen.add(match outcome {
+      :solved(answer) if answer.correlation == picked.correlation => "the same"
+      :solved(_) => "another"
+      :named_not_valid if rounds[0].trial is none => "not tried"
+      :named_not_valid => "tried in vain"
+      else => continue
+    })
+  }
+
+  expect seen.size == 4
 }

@@ -51,7 +51,7 @@ fn Law.nusselt(self, groups: Values) -> F64? {
 }
 
 pub data Entry { name: Text, correlation: Correlation, law: Law }
-pub data Case { fluid: Fluid, entries: List<Entry>, problem: Problem }
+pub data Case { fluid: Fluid, entries: List<Entry>, problem: Problem, named: Text? = none }
 
 pub fn Case.read(self, temperature: F64, column: fn(Properties) -> F64) -> F64 {
   look_up(@fluid.rows, temperature, column) else panic("extrapolated")
@@ -119,6 +119,11 @@ pub fn Case.candidates(self, guess: Guess) -> List<Candidate> {
     uncertainty: F64 = if found.miss == 0.0 { found.correlation.uncertainty_percent } else { 0.0 }
     (found.miss, uncertainty, found.name[..])
   })
+}
+
+// The one that a round tries.
+pub fn Case.tried(self, guess: Guess) -> Candidate? {
+  @candidates(guess).first_where(found => @named is none or found.name == @named)
 }
 
 fn Case.candidate(self, entry: Entry, groups: Values) -> Candidate? {
