@@ -280,7 +280,13 @@ pub fn solve(fluid: Fluid, library: Library, problem: Problem, named: Text? = no
       and quotes_its_correlation(library, answer)
   }
 
-  // It's compared with every other valid correlation.
+  // If one is named, no other gives the answer or a line of the working.
+  claim if named is some(name) and result.outcome is :solved(answer) { answer.correlation == name }
+  claim every round in result.rounds {
+    if named is some(name) and round.trial is some(trial) { trial.correlation == name }
+  }
+
+  // The answer is compared with every other valid correlation.
   claim if result.outcome is :solved(answer) {
     result.rounds.last() is some(last)
       and lists_alternatives(library, last.conditions, answer.correlation, answer.alternatives)
@@ -384,6 +390,11 @@ pub fn solve(fluid: Fluid, library: Library, problem: Problem, named: Text? = no
   // Nobody is told that no correlation is valid when one is, or is given up on early.
   claim if result.outcome is :no_valid_correlation {
     result.rounds.last() is some(last) and none_is_valid(library, last.conditions)
+  }
+
+  // A student who's told that theirs isn't valid named one, and can see why in the rejections.
+  claim if result.outcome is :named_not_valid {
+    named is some(name) and any rejection in result.rejected { rejection.correlation == name }
   }
 
   claim if result.outcome is :outside_table(outside) { not covers(fluid, outside.temperature) }
