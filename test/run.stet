@@ -9,7 +9,13 @@ import web
 
 data Session is Json { token: Text }
 data Names is Json { names: List<Text> }
-data Outcome is Json { status: Text, alternatives: List<json.RawJson> = [] }
+
+data Outcome is Json {
+  status: Text,
+  correlation: Text? = none,
+  alternatives: List<json.RawJson> = [],
+}
+
 data Calculation is Json { outcome: Outcome, rounds: List<json.RawJson> }
 
 // Starts the server, and waits until it says that it's ready.
@@ -64,19 +70,21 @@ fn costliest_correlation(wall: Str, formula: Str) -> Text {
     + "]}"
 }
 
-fn calculate(api: web.Client, speed: Int, given: Str, value: Int) -> Calculation {
+fn calculate(api: web.Client, speed: Int, given: Str, value: Int, named: Text?) -> Calculation {
   problem = json.object()
     .put("fluid", "water")
     .object("geometry", json.object().put("shape", "pipe").put("diameter", 0.02).put("length", 3))
     .put("speed", speed)
     .put("fluid_temperature", 350)
     .put(given, value)
+    .put("correlation", named)
   api.post_json<Calculation>("/calculations", problem.finish())
 }
 
-fn expect_solved(calculation: Calculation) {
+fn expect_solved(calculation: Calculation, by: Str) {
   outcome = calculation.outcome
   if outcome.status != "solved" or outcome.alternatives.size != 199 { panic("it wasn't solved") }
+  if outcome.correlation != by { panic("the wrong correlation solved it") }
 }
 
 fn expect_unsettled(calculation: Calculation) {
@@ -107,15 +115,21 @@ fn main() {
   server = start()
   if student.get_json<Names>("/correlations").names.size != 200 { panic("a correlation is lost") }
 
-  expect_solved(calculate(student, 5, "wall_temperature", 290))
-  expect_unsettled(calculate(student, 1, "wall_temperature", 290))
+  // They're all equally uncertain, so the service picks the first by name.
+  names: List<Text?> = [none, "99"]
+  for named in names {
+    expect_solved(calculate(student, 5, "wall_temperature", 290, named), by: named else "0")
+    expect_unsettled(calculate(student, 1, "wall_temperature", 290, named))
+  }
 
   for number in 0..200 {
     put(admin, "/correlations/{number}", costliest_correlation("flux", jumps_with_wall))
   }
 
-  expect_solved(calculate(student, 1, "heat_flux", 1_000))
-  expect_unsettled(calculate(student, 1, "heat_flux", -100_000))
+  for named in names {
+    expect_solved(calculate(student, 1, "heat_flux", 1_000, named), by: named else "0")
+    expect_unsettled(calculate(student, 1, "heat_flux", -100_000, named))
+  }
 
   // On Windows, :term is a kill.
   stopped = exec.stop(server, :term, 10s)
