@@ -2,6 +2,7 @@
 
 ## Open questions about the spec
 - What should a student get who names a correlation that isn't valid for their problem? The ticket says that the answer is the named one's, but rules 1 and 9 outrank it, and rule 11 forbids another. So there's no answer, and the status is `named_not_valid`, since `no_valid_correlation` would be false whenever another is valid.
+- Should a named correlation that needs `mu_over_mu_wall` survive an early wall estimate that overshoots the table? README.md's pipe with a flux of 250000, naming sieder-tate, gets no answer, since round 2's wall is at 371.8 K. With no name, sieder-tate is an alternative, with its wall at 358.7 K. Going on would take another correlation or a wall estimate that's moved to the table's edge, and the ticket allows neither.
 
 ## Rules that must always hold
 1. The formula behind my answer is valid at the final conditions, and so is every formula that it's compared with.

@@ -31,6 +31,15 @@ If the pipe is heated electrically, give its heat flux instead of its wall's tem
 
 That gives 18.85 kW, with the outlet at 314.40 K. The wall is at 326.38 K on average, and at 333.58 K by the outlet. **These wall temperatures use the mean coefficient, so a heated wall's downstream end can be hotter still,** in a pipe or on a plate.
 
+If an exercise says which correlation to use, name it:
+
+    curl -s 127.0.0.1:8080/calculations --json '{
+      "fluid": "water", "geometry": {"shape": "pipe", "diameter": 0.02, "length": 3},
+      "speed": 1, "fluid_temperature": 300, "wall_temperature": 350,
+      "correlation": "dittus-boelter-heating"}' | jq
+
+All six rounds then use Dittus-Boelter's, which gives 33.70 kW, with the outlet at 325.75 K. Gnielinski's coefficient is 9.8% higher, and Sieder-Tate's is 15.6% higher. **Naming a correlation doesn't make it valid:** name `hausen` here, which is for laminar flow, and you get `named_not_valid` and no answer.
+
 ### Instructors: mark your stored correlations
 
 A correlation that was stored without a `wall` counts as `temperature`, so **a problem with a flux gets `no_valid_correlation` until you mark some.** Get each one that also holds under a uniform flux, change its `wall` to `either` (or to `flux`, if it only holds there), and `PUT` it back. The loop above does that for the examples, and adds two laminar ones for a flux, but it overwrites any changes that you made to the examples.
@@ -66,7 +75,7 @@ Everything is JSON in SI units, and **temperatures are in kelvin**. An error is 
 
 **A correlation** has a `shape` (`pipe` or `plate`), a formula for the mean `nusselt` number, its `ranges`, an `uncertainty_percent`, and optionally `only_when` the fluid is `heating` or `cooling`. Its `wall` says whether it's for a uniform `temperature`, a uniform `flux` or `either`, and is `temperature` if it's left out. See examples/correlations. A range has a `group`, and a `min`, a `max` or both. The groups are `Re`, `Pr` and `Pe`, and for a pipe also `Gz` (Re·Pr·D/L), `L_over_D` and `mu_over_mu_wall`. A formula may use those, numbers, `+ - * / ^`, parentheses, `ln`, `log10`, `exp`, `sqrt` and `tanh`.
 
-**A problem** is as above. For a plate, the geometry is `{"shape": "plate", "length": 0.5, "width": 2}`. The speed and the fluid's temperature are those at a pipe's inlet, or far from a plate. It has exactly one of `wall_temperature` and `heat_flux`. A flux is in W/m² into the fluid, from -1e9 to 1e9, so a negative one cools it.
+**A problem** is as above. For a plate, the geometry is `{"shape": "plate", "length": 0.5, "width": 2}`. The speed and the fluid's temperature are those at a pipe's inlet, or far from a plate. It has exactly one of `wall_temperature` and `heat_flux`. A flux is in W/m² into the fluid, from -1e9 to 1e9, so a negative one cools it. It may have a `correlation`, the name of a stored one to use in place of the least uncertain. A name that's malformed or isn't stored gets 400, with `field` set to `correlation`.
 
 **Under a flux** q, with h the coefficient, a result's `heat_rate` is q times the area. A plate's result has a `wall_temperature`, which is the fluid's plus q/h. A pipe's is the mean of its inlet and outlet plus q/h, and its `outlet_wall_temperature` is the outlet plus q/h. *The far wall* is a pipe's `outlet_wall_temperature`, or a plate's `wall_temperature`. Each alternative has its own wall temperatures, unless its far wall would be outside 1 to 100,000 K.
 
@@ -79,7 +88,8 @@ Everything is JSON in SI units, and **temperatures are in kelvin**. An error is 
 |-|-|
 | `solved` | It has the `correlation`, its `formula` and `uncertainty_percent`, the `result` (`nusselt`, `coefficient`, `heat_rate` into the fluid, and a pipe's `outlet_temperature`), the other valid correlations as `alternatives`, each with the `difference_percent` of its coefficient, and a list of `warnings`, which may be empty |
 | `not_settled` | The estimate, or the wall's, still moved by more than 0.0001 K in round 100, as when the flow flips between laminar and turbulent |
-| `no_valid_correlation` | None is valid at the final conditions |
+| `no_valid_correlation` | None was named, and none is valid at the final conditions |
+| `named_not_valid` | The named correlation isn't valid at the final conditions, and its entry in `rejected` says why. Others may be valid. If more than the bounds of its ranges rule it out, the last round has no `trial` |
 | `outside_table` | Properties were needed at a `temperature` beyond the table's `lowest` or `highest` |
 | `impossible` | The flux would need a far wall outside 1 to 100,000 K. It has that `temperature` and an `explanation` |
 
@@ -91,14 +101,15 @@ Everything is JSON in SI units, and **temperatures are in kelvin**. An error is 
 - **The table.** It gives properties exactly when the temperature is within it, and they're on the straight line between two neighboring rows, apart from rounding. That's where each round's properties come from, and the density and the wall's viscosity in its groups.
 - **The conditions.** Each round's shape, kind of wall, direction and groups are those of the student's problem, at that round's properties and wall estimate.
 - **The kind of wall.** A correlation for the other kind never gives the answer, an alternative or a trial.
-- **The working.** It starts at a pipe's inlet or a plate's film temperature, or for a plate under a flux, as near to the fluid's temperature as the table goes. Each later round starts from the estimate that the one before gave, or from the table's edge if that was beyond it. Under a flux, the wall's estimate starts at the fluid's temperature, and is then just what the round before gave. A round tries the least uncertain valid correlation, and on a tie the first by name. It tries an invalid one only if none is valid, and marks it. It tries nothing only if every correlation is ruled out by more than the bounds of its ranges. The trial's Nusselt number is that correlation's, and its coefficient is Nu·k over the pipe's diameter or the plate's length.
+- **The working.** It starts at a pipe's inlet or a plate's film temperature, or for a plate under a flux, as near to the fluid's temperature as the table goes. Each later round starts from the estimate that the one before gave, or from the table's edge if that was beyond it. Under a flux, the wall's estimate starts at the fluid's temperature, and is then just what the round before gave. If none is named, a round tries the least uncertain valid correlation, and on a tie the first by name. It tries an invalid one only if none is valid, and marks it. It tries nothing only if every correlation is ruled out by more than the bounds of its ranges. The trial's Nusselt number is that correlation's, and its coefficient is Nu·k over the pipe's diameter or the plate's length.
+- **A named correlation.** No other gives the answer or a trial. Each round tries it, and marks whether it's valid there, unless more than the bounds of its ranges rule it out.
 - **The answer.** It's the last round's trial, with the formula and uncertainty that its correlation has. That correlation is valid at the final conditions: its shape, wall, direction and every range hold, to within a part in 1e12 for rounding.
 - **The final temperature.** An answer's properties are read within 0.0001 K of the mean of a pipe's inlet and outlet, or of a plate's fluid and wall. Under a flux, its `wall_temperature` is as near to the last wall estimate.
 - **The heat's direction.** Heat never runs from cold to hot, and the coefficient and the heat rate are finite. If the wall's temperature is given, a pipe's outlet is between its inlet and its wall, to within 1e-9 K. For such a pipe, all that rests on a check on every call that the fraction 1 − e^(−NTU) is from 0 to 1.
 - **A flux's results.** The answer's heat rate is the flux times the area, and its wall temperatures are as described above, to within 1e-9 K. Neither it nor an alternative has a temperature outside 1 to 100,000 K.
 - **The alternatives.** They're all of the other valid correlations, and no others. Each is worked out as the answer is, at the same properties, and its difference is a percentage of the answer's Nusselt number. Under a flux, it lacks its wall temperatures exactly when its far wall is outside 1 to 100,000 K.
 - **The warnings.** An answer has one for each of its fluid, outlet and wall that's beyond the table, in that order, and no others. Each gives that temperature and the table's ends. An outlet or a far wall within a part in 1e12 of an end is at that end.
-- **The outcome.** There's an answer exactly when the last trial is valid, and the estimate that follows from it is in the table and within 0.0001 K of the one that led to it. Under a flux, the wall's estimate has to have moved as little, and the outcome is `impossible` instead exactly when the far wall is outside 1 to 100,000 K. `not_settled` comes only after 100 rounds, none of which came to rest. `no_valid_correlation` comes only when none is valid in the last round, though one might be at another temperature. `outside_table` comes only when the first estimate, or the one that the last round gave, is beyond the table.
+- **The outcome.** There's an answer exactly when the last trial is valid, and the estimate that follows from it is in the table and within 0.0001 K of the one that led to it. Under a flux, the wall's estimate has to have moved as little, and the outcome is `impossible` instead exactly when the far wall is outside 1 to 100,000 K. `not_settled` comes only after 100 rounds, none of which came to rest. `no_valid_correlation` comes only when none is valid in the last round, though one might be at another temperature. `named_not_valid` comes only when the named one is among the rejections. `outside_table` comes only when the first estimate, or the one that the last round gave, is beyond the table.
 - **The rejections.** They're exactly the correlations that are invalid at the final conditions, and each really fails the condition that's listed, which is the one that's explained. (If the first estimate is outside the table, there are no conditions, and none is listed.)
 
 It's also proved that no route changes a fluid or a correlation for anyone but an instructor. That takes the server library's word for who is signed in and what its tables do.
@@ -106,12 +117,12 @@ It's also proved that no route changes a fluid or a correlation for anyone but a
 Likewise, an admin is removed only by the account that the server noted at its start, and never if they are that account. That it's the one that `ADMIN_NAME` names, that it does get to remove the others, and that they're then shut out are only tested.
 
 **Only tested,** where those proofs stop:
-- **The heat balance:** how large the heat rate is at a given wall temperature, and how far a pipe's outlet gets from its inlet. The proofs say which properties and Nusselt number go into it, and not that it's the right physics. Every round and result of drawn problems is compared with a separate textbook model (src/marking.tests). They're pipes and plates of many sizes, with both kinds of wall, in water, air and made-up fluids, with made-up correlations among the examples.
+- **The heat balance:** how large the heat rate is at a given wall temperature, and how far a pipe's outlet gets from its inlet. The proofs say which properties and Nusselt number go into it, and not that it's the right physics. Every round and result of drawn problems is compared with a separate textbook model (src/marking.tests). They're pipes and plates of many sizes, with both kinds of wall, in water, air and made-up fluids, with made-up correlations among the examples, and with and without a named one.
 - **Formulas.** The proofs take a formula's value, and the groups that it uses, as given. Parsing and evaluating are tested on fixed and drawn formulas. That a symbol such as `Pe`, in a formula or a range, reads the group of that name is only tested too.
 - **Rounding:** that a part in 1e12 is enough for a problem that's exactly at the end of a range or a table on paper (src/ends.tests).
 - **The rest of a calculation:** that ordinary problems do settle, that extreme ones give finite groups and temperatures and no panic, that the stand-in is the nearest miss, that no correlation is listed twice, that the failed condition is the first, and the explanations' wording, including whether a warning says above or below.
-- **The server:** that the solver is given the student's problem and what's stored now, and that its result is what's sent. Likewise the other routes and their JSON, who may manage ordinary instructors, that data from before correlations had a `wall` still opens, and that saves and deletes survive crashes and races.
+- **The server:** that the solver is given the student's problem, the correlation that they named and what's stored now, and that its result is what's sent. Likewise the other routes and their JSON, who may manage ordinary instructors, that data from before correlations had a `wall` still opens, and that saves and deletes survive crashes and races.
 
 Nothing checks the example tables and correlations against their sources. Hausen's assumes that the velocity profile is already developed at the inlet, which a problem has no way to say.
 
-**Checked at run time:** the limits on each request's values, and on every change, that an instructor made it and that there are at most 1,000 fluids and 200 correlations.
+**Checked at run time:** the limits on each request's values, that a named correlation is stored, and on every change, that an instructor made it and that there are at most 1,000 fluids and 200 correlations.
