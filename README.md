@@ -97,24 +97,39 @@ Everything is JSON in SI units, and **temperatures are in kelvin**. An error is 
 
 ## What's proved and what's tested
 
-**Proved,** of every calculation that the solver returns:
-- **The table.** It gives properties exactly when the temperature is within it, and they're on the straight line between two neighboring rows, apart from rounding. That's where each round's properties come from, and the density and the wall's viscosity in its groups.
+**Proved,** of every calculation that the solver returns. *The final conditions* are those of the last round, whether or not it settled. A group, a mean, an outlet or a far wall that's within a part in 1e12 of the end of a range or a table counts as at that end.
+
+The working:
+- **The table.** Properties are read only within the table, on the straight line between two neighboring rows, apart from rounding. That includes the density and the wall's viscosity in the groups.
 - **The conditions.** Each round's shape, kind of wall, direction and groups are those of the student's problem, at that round's properties and wall estimate.
+- **The first round.** It's at a pipe's inlet or a plate's film temperature. Under a flux, a plate starts instead as near to the fluid's temperature as the table goes. For either shape, the first wall estimate is the fluid's temperature.
+- **Later rounds.** Each starts from the estimate that the one before gave, or from the table's edge if that was beyond it. A wall estimate is carried over unchanged.
+- **With no name,** a round tries the least uncertain valid correlation, and on a tie the first by name. If none is valid, it tries one that only misses the bounds of its ranges, and marks it invalid. It tries nothing only if there's no such one.
+- **With a name,** no other correlation gives the answer or a trial. Each round tries the named one and marks whether it's valid there, unless more than the bounds of its ranges rule it out.
+- **A trial.** Its Nusselt number is its correlation's, and its coefficient is Nu·k over the pipe's diameter or the plate's length.
 - **The kind of wall.** A correlation for the other kind never gives the answer, an alternative or a trial.
-- **The working.** It starts at a pipe's inlet or a plate's film temperature, or for a plate under a flux, as near to the fluid's temperature as the table goes. Each later round starts from the estimate that the one before gave, or from the table's edge if that was beyond it. Under a flux, the wall's estimate starts at the fluid's temperature, and is then just what the round before gave. If none is named, a round tries the least uncertain valid correlation, and on a tie the first by name. It tries an invalid one only if none is valid, and marks it. It tries nothing only if every correlation is ruled out by more than the bounds of its ranges. The trial's Nusselt number is that correlation's, and its coefficient is Nu·k over the pipe's diameter or the plate's length.
-- **A named correlation.** No other gives the answer or a trial. Each round tries it, and marks whether it's valid there, unless more than the bounds of its ranges rule it out.
-- **The answer.** It's the last round's trial, with the formula and uncertainty that its correlation has. That correlation is valid at the final conditions: its shape, wall, direction and every range hold, to within a part in 1e12 for rounding.
-- **The final temperature.** An answer's properties are read within 0.0001 K of the mean of a pipe's inlet and outlet, or of a plate's fluid and wall. Under a flux, its `wall_temperature` is as near to the last wall estimate.
-- **The heat's direction.** Heat never runs from cold to hot, and the coefficient and the heat rate are finite. If the wall's temperature is given, a pipe's outlet is between its inlet and its wall, to within 1e-9 K. For such a pipe, all that rests on a check on every call that the fraction 1 − e^(−NTU) is from 0 to 1.
-- **A flux's results.** The answer's heat rate is the flux times the area, and its wall temperatures are as described above, to within 1e-9 K. Neither it nor an alternative has a temperature outside 1 to 100,000 K.
-- **The alternatives.** They're all of the other valid correlations, and no others. Each is worked out as the answer is, at the same properties, and its difference is a percentage of the answer's Nusselt number. Under a flux, it lacks its wall temperatures exactly when its far wall is outside 1 to 100,000 K.
-- **The warnings.** An answer has one for each of its fluid, outlet and wall that's beyond the table, in that order, and no others. Each gives that temperature and the table's ends. An outlet or a far wall within a part in 1e12 of an end is at that end.
-- **The outcome.** There's an answer exactly when the last trial is valid, and the estimate that follows from it is in the table and within 0.0001 K of the one that led to it. Under a flux, the wall's estimate has to have moved as little, and the outcome is `impossible` instead exactly when the far wall is outside 1 to 100,000 K. `not_settled` comes only after 100 rounds, none of which came to rest. `no_valid_correlation` comes only when none is valid in the last round, though one might be at another temperature. `named_not_valid` comes only when the named one is among the rejections. `outside_table` comes only when the first estimate, or the one that the last round gave, is beyond the table.
-- **The rejections.** They're exactly the correlations that are invalid at the final conditions, and each really fails the condition that's listed, which is the one that's explained. (If the first estimate is outside the table, there are no conditions, and none is listed.)
+- **The rejections.** They're exactly the correlations that are invalid at the final conditions. Each really fails the condition that's listed and explained. If there are no rounds, none is listed.
 
-It's also proved that no route changes a fluid or a correlation for anyone but an instructor. That takes the server library's word for who is signed in and what its tables do.
+The answer:
+- **Its correlation** is valid at the final conditions: its shape, wall, direction and every range hold. The answer is the last round's trial, and shows that correlation's own formula and uncertainty.
+- **It has settled.** Its properties are read within 0.0001 K of the mean of a pipe's inlet and outlet, or of a plate's fluid and wall. Under a flux, its `wall_temperature` is within 0.0001 K of the last wall estimate.
+- **Heat never runs from cold to hot,** and the coefficient and the heat rate are finite. If the wall's temperature is given, a pipe's outlet is between its inlet and its wall, to within 1e-9 K. For such a pipe, all that rests on a check on every call that the fraction 1 − e^(−NTU) is from 0 to 1.
+- **Under a flux,** the heat rate is the flux times the area, and the wall temperatures are as described above, to within 1e-9 K. Neither the answer nor an alternative has a temperature outside 1 to 100,000 K.
+- **The alternatives** are all of the other valid correlations, and no others. Each is worked out at the answer's properties, and its difference is a percentage of the answer's Nusselt number. Under a flux, it lacks its wall temperatures exactly when its far wall is outside 1 to 100,000 K.
+- **The warnings.** There's one for each of the fluid, the outlet and the wall that's beyond the table's end, in that order, and no others. Each gives that temperature and the table's ends.
 
-Likewise, an admin is removed only by the account that the server noted at its start, and never if they are that account. That it's the one that `ADMIN_NAME` names, that it does get to remove the others, and that they're then shut out are only tested.
+When there's no answer:
+- **One that the working reached is never withheld.** If the last trial is valid, its next estimate is in the table and no estimate moved by more than 0.0001 K, the outcome is `solved`. The one exception is a far wall outside 1 to 100,000 K, which is `impossible`.
+- `not_settled` comes only after 100 rounds, none of which came to rest.
+- `no_valid_correlation` comes only when none is valid in the last round.
+- `named_not_valid` comes only when the named one is invalid in the last round. That can be the first, since a round with no trial ends the working.
+- `outside_table` comes only when the first estimate, or the one that the last round gave, is beyond the table.
+
+**No answer doesn't prove that the problem has none.** The working follows one path, and a correlation may be valid and settle at a temperature that it never reached. So even naming the one that the service would pick can give `named_not_valid`. REVIEWS.md has examples.
+
+**Also proved,** taking the server library's word for who is signed in and what its tables do:
+- No route changes a fluid or a correlation for anyone but an instructor.
+- Only the account that the server noted at its start removes an admin, and never itself. Three things about it are only tested: that it's the one that `ADMIN_NAME` names, that it does get to remove the others, and that they're then shut out.
 
 **Only tested,** where those proofs stop:
 - **The heat balance:** how large the heat rate is at a given wall temperature, and how far a pipe's outlet gets from its inlet. The proofs say which properties and Nusselt number go into it, and not that it's the right physics. Every round and result of drawn problems is compared with a separate textbook model (src/marking.tests). They're pipes and plates of many sizes, with both kinds of wall, in water, air and made-up fluids, with made-up correlations among the examples, and with and without a named one.
