@@ -469,6 +469,32 @@ test "an answer warns of temperatures beyond the table, and no other outcome doe
   })
 }
 
+// A problem on a plate that's 1 m wide, with the rest of its fields.
+fn on_plate(fluid: Str, length: F64, rest: Str) -> Text {
+  geometry = json.encode(Geometry.plate(Plate { length, width: 1.0 }))
+  `{"fluid":` + json.quote(fluid) + `,"geometry":` + geometry + "," + rest + "}"
+}
+
+test "an answer cautions a student when friction or buoyancy may put it far off" with scenarios {
+  with_server(() => {
+    admin = log_in("admin")
+    store_examples(admin)
+    expect admin.put("/fluids/air", samples.air_json).status() == 201
+    for (rest, effect) in [
+      (`"speed":400,"fluid_temperature":300,"wall_temperature":350`, "friction"),
+      (`"speed":0.05,"fluid_temperature":300,"wall_temperature":400`, "buoyancy"),
+    ] {
+      reply = calculate(on_plate("air", 0.5, rest))
+      expect reply.int_at("outcome.cautions.size") == 1
+      expect reply.text_at("outcome.cautions.0.effect") == effect
+      explanation = reply.text_at("outcome.cautions.0.explanation")
+      expect [effect, "leaves out", "may be far off"].all(words => explanation.contains(words))
+    }
+
+    expect calculate(heated_water).json_at("outcome.cautions") == "[]"
+  })
+}
+
 test "a calculation without an answer sends only why, and the working" with scenarios {
   with_server(() => {
     admin = log_in("admin")
