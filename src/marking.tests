@@ -86,6 +86,7 @@ fn mark_answer(case: Case, guess: Guess, valid: [Candidate], answer: Answer) {
   expect case.heat(guess, best.nusselt).is_possible()
   mark_result(case, guess, best.nusselt, answer.result)
   mark_warnings(case, answer)
+  mark_cautions(case, guess, answer)
 
   expect answer.alternatives.size == valid.size - 1
   for other in valid.filter(found => found.name != best.name) {
@@ -106,6 +107,12 @@ fn mark_warnings(case: Case, answer: Answer) {
     expect warning.explanation.contains("above") == (warning.temperature > warning.highest)
     expect warning.explanation.contains("below") == (warning.temperature < warning.lowest)
   }
+}
+
+fn mark_cautions(case: Case, guess: Guess, answer: Answer) {
+  settled = Guess { ..guess, wall: answer.result.wall_temperature else guess.wall }
+  expect answer.cautions.map(caution => Text(caution.effect.name)) == case.left_out(settled)
+  expect answer.cautions.all(caution => caution.explanation.contains(caution.effect.name))
 }
 
 fn mark_result(case: Case, guess: Guess, nusselt: F64, result: Transfer) {

@@ -60,8 +60,12 @@ pub fn Case.read(self, temperature: F64, column: fn(Properties) -> F64) -> F64 {
 pub fn Case.start(self) -> F64 {
   if @problem.geometry is :pipe(_) { return @problem.fluid_temperature }
   if @problem.heat_flux is none { return @problem.fluid_temperature + @excess() / 2.0 }
+  @nearest_in_table(@problem.fluid_temperature)
+}
+
+fn Case.nearest_in_table(self, temperature: F64) -> F64 {
   (first, last) = @ends()
-  min(max(@problem.fluid_temperature, first), last)
+  min(max(temperature, first), last)
 }
 
 fn Case.ends(self) -> (F64, F64) {
@@ -162,6 +166,27 @@ pub fn Case.beyond_table(self, outlet: F64?, far_wall: F64?) -> List<(Text, F64)
     value = try given
     if value < first * (1.0 - slack) or value > last * (1.0 + slack) { (name, value) } else { none }
   })
+}
+
+// The effects that an answer has to caution of, given where it settled and its own wall.
+pub fn Case.left_out(self, settled: Guess) -> List<Text> {
+  (from, speed) = (@problem.fluid_temperature, @problem.speed)
+  var effects = List<Text>()
+  warming = 0.5 * speed.powi(2) / @read(settled.temperature, row => row.specific_heat)
+  if warming > 1.0 and 10.0 * warming > (settled.wall - from).abs() { effects.push("friction") }
+
+  size = match @problem.geometry {
+    :pipe(pipe) => pipe.diameter
+    :plate(plate) => plate.length
+  }
+
+  at_wall = @read(@nearest_in_table(settled.wall), row => row.density)
+  in_fluid = @read(@nearest_in_table(from), row => row.density)
+  if 98.1 * size * (in_fluid - at_wall).abs() > in_fluid * speed.powi(2) {
+    effects.push("buoyancy")
+  }
+
+  effects
 }
 
 pub data Heat {

@@ -1,7 +1,7 @@
 // The tables and correlations in examples/, for the other tests to use.
 import json
 import ./correlation { Correlation }
-import ./flow { Geometry, Pipe, Problem }
+import ./flow { Geometry, Pipe, Plate, Problem }
 import ./fluid { Fluid }
 import ./groups { Groups }
 import ./selection { Library }
@@ -34,6 +34,12 @@ pub fn correlation(name: Str) -> Correlation {
 pub fn pipe_problem(speed: Positive, inlet: Kelvin, wall: Kelvin) -> Problem {
   geometry = Geometry.pipe(Pipe { diameter: 0.02, length: 3.0 })
   Problem { geometry, speed, fluid_temperature: inlet, wall_temperature: wall }
+}
+
+// A plate that's 1 m wide.
+pub fn plate_problem(length: Positive, speed: Positive, from: Kelvin, wall: Kelvin) -> Problem {
+  geometry = Geometry.plate(Plate { length, width: 1.0 })
+  Problem { geometry, speed, fluid_temperature: from, wall_temperature: wall }
 }
 
 pub fn heated_pipe(reynolds: F64) -> Conditions {

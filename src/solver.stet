@@ -1,6 +1,7 @@
 // Repeats a calculation until the temperature at which properties are read settles, and under a
 // flux the wall's too.
 import json { Json }
+import ./cautions { Caution }
 import ./flow {
   Flow, Problem, Transfer, follows_flux, has_groups_of, has_kind_of, runs_from_hot_to_cold,
 }
@@ -43,6 +44,7 @@ pub data Answer {
   result: Transfer,
   alternatives: List<Alternative>,
   warnings: List<Warning>,
+  cautions: List<Caution>,
 }
 
 // What another valid correlation gives at the same final conditions. The difference is that of its
@@ -540,6 +542,7 @@ fn outcome_at_rest(
     result: transfer,
     alternatives: alternatives(library, flow, last, trial),
     warnings: warnings.list(fluid, flow.problem, transfer),
+    cautions: [],
   })
 }
 
