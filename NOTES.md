@@ -16,6 +16,7 @@
 9. A formula for the other kind of wall never gives my answer, an alternative or a line of my working.
 10. Under a flux, my answer's heat rate is the flux times the area, heat runs from hot to cold, and no result has a temperature outside 1 to 100,000 K.
 11. If I name a correlation, no other one gives my answer or a line of my working.
+12. If friction or buoyancy may put my answer far off, by README.md's rules of thumb, my answer cautions me of it.
 
 ## Other rules
 - The wall has one temperature all over, or one heat flux. A `wall_temperature` or `heat_flux` that's null counts as left out.
@@ -35,7 +36,8 @@
 - Only what would be `solved` can be `impossible`. A far wall is compared with 1 and 100,000 K exactly, with no allowance for rounding.
 - A correlation is rejected if any step of its formula isn't finite, or its Nusselt number is outside 1e-9 to 1e12.
 - If the wall and the fluid are equally warm, or the flux is zero, no heat flows, and a correlation that's only for heating or cooling is rejected.
-- A plate transfers heat on one side. Boiling, freezing and natural convection aren't detected.
+- A plate transfers heat on one side. Boiling and freezing aren't detected.
+- A caution's limits are compared exactly, with no allowance for rounding. An alternative's wall gives no caution.
 - Instructors share one library: any of them may replace or delete anything, the last save wins, and their work stays when they're removed. An admin is an instructor too.
 - Only the admin whose name is `ADMIN_NAME` at the present start may remove other admins. If it isn't set, or is an ordinary instructor's name, nobody may. A removed admin's tokens and password stop working at once, and the instructors that they added stay.
 - Students' calculations aren't stored, so a student needs no account.

@@ -86,7 +86,7 @@ Everything is JSON in SI units, and **temperatures are in kelvin**. An error is 
 
 | Status | Meaning |
 |-|-|
-| `solved` | It has the `correlation`, its `formula` and `uncertainty_percent`, the `result` (`nusselt`, `coefficient`, `heat_rate` into the fluid, and a pipe's `outlet_temperature`), the other valid correlations as `alternatives`, each with the `difference_percent` of its coefficient, and a list of `warnings`, which may be empty |
+| `solved` | It has the `correlation`, its `formula` and `uncertainty_percent`, the `result` (`nusselt`, `coefficient`, `heat_rate` into the fluid, and a pipe's `outlet_temperature`), the other valid correlations as `alternatives`, each with the `difference_percent` of its coefficient, and lists of `warnings` and `cautions`, which may be empty |
 | `not_settled` | The estimate, or the wall's, still moved by more than 0.0001 K in round 100, as when the flow flips between laminar and turbulent |
 | `no_valid_correlation` | None was named, and none is valid at the final conditions |
 | `named_not_valid` | The named correlation isn't valid at the final conditions, and its entry in `rejected` says why. Others may be valid. If more than the bounds of its ranges rule it out, the last round has no `trial` |
@@ -94,6 +94,12 @@ Everything is JSON in SI units, and **temperatures are in kelvin**. An error is 
 | `impossible` | The flux would need a far wall outside 1 to 100,000 K. It has that `temperature` and an `explanation` |
 
 **A warning** says that the fluid might boil, condense or freeze at a temperature that's beyond its table, which the answer doesn't allow for. It has `where`, that `temperature`, the table's `lowest` and `highest`, and an `explanation`. They come in the order of `where`: `fluid` (the problem's `fluid_temperature`), `outlet` (the answer's, in a pipe), `wall` (under a flux, the answer's far wall).
+
+**A caution** says that the answer leaves an effect out, and may be far off. It has that `effect` and an `explanation`. Here V is the speed, and the wall is the problem's `wall_temperature`, or else the result's. They come in this order:
+- `friction`, if V²/(2·cp) exceeds both 1 K and a tenth of the distance between the wall's temperature and the fluid's. cp is the last round's.
+- `buoyancy`, if 9.81·L·|1 − ρw/ρf|/V² exceeds 0.1. L is a plate's length or a pipe's diameter. ρw and ρf are the densities at the wall's temperature and the fluid's. One that's beyond the table is read at its nearer end, which can understate the effect.
+
+**The cautions are rules of thumb.** An answer that has one may be good enough, and one that has none may still be off.
 
 ## What's proved and what's tested
 
@@ -133,6 +139,7 @@ When there's no answer:
 
 **Only tested,** where those proofs stop:
 - **The heat balance:** how large the heat rate is at a given wall temperature, and how far a pipe's outlet gets from its inlet. The proofs say which properties and Nusselt number go into it, and not that it's the right physics. Every round and result of drawn problems is compared with a separate textbook model (src/marking.tests). They're pipes and plates of many sizes, with both kinds of wall, in water, air and made-up fluids, with made-up correlations among the examples, and with and without a named one.
+- **The cautions.** Every drawn answer's are compared with that model's. Air over a plate is also checked to get one wherever the textbook has friction reverse the heat, or natural convection carry more than the answer (src/cautions.tests).
 - **Formulas.** The proofs take a formula's value, and the groups that it uses, as given. Parsing and evaluating are tested on fixed and drawn formulas. That a symbol such as `Pe`, in a formula or a range, reads the group of that name is only tested too.
 - **Rounding:** that a part in 1e12 is enough for a problem that's exactly at the end of a range or a table on paper (src/ends.tests).
 - **The rest of a calculation:** that ordinary problems do settle, that extreme ones give finite groups and temperatures and no panic, that the stand-in is the nearest miss, that no correlation is listed twice, that the failed condition is the first, and the explanations' wording, including whether a warning says above or below.

@@ -1,15 +1,62 @@
-import ./flow { Problem }
-import ./fluid { Fluid }
+import ./correlation { Range }
 import ./samples
-import ./solver { Answer, Round }
+import ./solver { Answer, Calculation }
 
-fn solved(fluid: Fluid, problem: Problem) -> (Answer, Round) {
-  calculation = solver.solve(fluid, samples.library(), problem)
-  :solved(answer) = calculation.outcome else panic("there's no answer")
-  (answer, calculation.rounds[calculation.rounds.size - 1])
+fn answer_to(fluid: Fluid, problem: Problem) -> Answer {
+  :solved(answer) =
+    solver.solve(fluid, samples.library(), problem).outcome else panic("there's no answer")
+  answer
 }
 
 fn effects(answer: Answer) -> List<Effect> { answer.cautions.map(caution => caution.effect) }
+
+fn air_over_plate(speed: F64, from: F64, wall: F64) -> Answer {
+  answer_to(samples.air(), samples.plate_problem(0.5, speed, from, wall))
+}
+
+test "friction is cautioned of once it's over a tenth of the wall's difference" {
+  cases: List<(F64, Text, List<Effect>)> = [
+    (400.0, "18778.14", [:friction]),
+    (101.0, "5516.28", [:friction]),
+    (100.0, "5463.90", []),
+  ]
+  for (speed, heat_rate, expected) in cases {
+    answer = air_over_plate(speed, from: 300.0, wall: 350.0)
+    expect answer.result.heat_rate.to_fixed(2) == heat_rate and effects(answer) == expected
+  }
+}
+
+test "friction has to be over 1 K too" {
+  expect effects(air_over_plate(each(5.0, 44.0), from: 300.0, wall: 300.0)).is_empty()
+  expect effects(air_over_plate(45.0, from: 300.0, wall: 300.0)) == [:friction]
+}
+
+test "buoyancy is cautioned of in a slow flow over a plate" {
+  expect air_over_plate(0.05, from: 300.0, wall: 400.0).result.heat_rate.to_fixed(2) == "61.14"
+  expect effects(air_over_plate(each(0.05, 3.5), from: 300.0, wall: 400.0)) == [:buoyancy]
+  expect effects(air_over_plate(3.6, from: 300.0, wall: 400.0)).is_empty()
+}
+
+test "in a pipe, buoyancy goes by the diameter, and under a flux by the answer's wall" {
+  slow = samples.pipe_under_flux(speed: 0.03, inlet: 300.0, flux: 5e3)
+  expect effects(answer_to(samples.water(), slow)) == [:buoyancy]
+  fast = samples.pipe_problem(speed: 1.0, inlet: 300.0, wall: 350.0)
+  expect effects(answer_to(samples.water(), fast)).is_empty()
+}
+
+test "a density beyond the table is read at its nearer end" {
+  (from, wall) = (each(250.0, 200.0), each(500.0, 700.0))
+  expect effects(air_over_plate(4.95, from, wall)) == [:buoyancy]
+  expect effects(air_over_plate(4.96, from, wall)).is_empty()
+}
+
+test "friction comes before buoyancy" {
+  problem = samples.plate_problem(length: 2_000.0, speed: 50.0, from: 300.0, wall: 310.0)
+  var library = samples.library(["plate-mixed"])
+  library["plate-mixed"].ranges = [Range { group: :reynolds, min: 5e5 }]
+  expect solver.solve(samples.air(), library, problem).outcome is :solved(answer)
+    and effects(answer) == [:friction, :buoyancy]
+}
 
 // This goes by the textbook's formulas for what's left out, and not by the rules of thumb.
 test "air over a plate is cautioned if friction reverses the heat, or buoyancy alone carries more" {
@@ -18,8 +65,11 @@ test "air over a plate is cautioned if friction reverses the heat, or buoyancy a
   for wall in [250.0, 251.0, 290.0, 302.0, 350.0, 500.0] {
     for step in 0..=48 {
       speed = 0.01 * F64(10).pow(F64(step) / 10.0)
-      (answer, last) = solved(samples.air(), samples.plate_problem(length, speed, from, wall))
-      (film, prandtl) = (last.properties, last.conditions.groups.prandtl)
+      problem = samples.plate_problem(length, speed, from, wall)
+      Calculation { outcome, rounds, .. } = solver.solve(samples.air(), samples.library(), problem)
+      (film, prandtl) = (rounds[0].properties, rounds[0].conditions.groups.prandtl)
+      expect (outcome is :solved(_)) == (rounds[0].conditions.groups.reynolds <= 1e8)
+      :solved(answer) = outcome else continue
 
       recovery_temperature = from + prandtl.cbrt() * speed * speed / (2.0 * film.specific_heat)
       if answer.result.heat_rate > 0.0 and recovery_temperature > wall {

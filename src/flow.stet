@@ -48,7 +48,7 @@ pub fn Problem.first_estimate(self, fluid: Fluid) -> F64 {
   match (@geometry, @wall()) {
     (:pipe(_), _) => @fluid_temperature
     (:plate(_), :temperature(wall)) => fluid.halfway(@fluid_temperature, wall)
-    (:plate(_), :flux(_)) => @fluid_temperature.clamp(fluid.lowest(), fluid.highest())
+    (:plate(_), :flux(_)) => fluid.nearest(@fluid_temperature)
   }
 }
 
@@ -68,7 +68,7 @@ fn Problem.direction(self) -> Direction? {
 }
 
 // The length that Re and Nu are based on.
-fn Geometry.scale(self) -> F64 {
+pub fn Geometry.scale(self) -> F64 {
   match self {
     :pipe(pipe) => pipe.diameter
     :plate(plate) => plate.length

@@ -21,6 +21,9 @@ pub data Fluid is Json { rows: Rows }
 pub fn Fluid.lowest(self) -> Kelvin { @rows[0].temperature }
 pub fn Fluid.highest(self) -> Kelvin { @rows[@rows.size - 1].temperature }
 
+// The temperature, or the table's nearer end if it's beyond the table.
+pub fn Fluid.nearest(self, temperature: F64) -> F64 { temperature.clamp(@lowest(), @highest()) }
+
 // Whether the temperature is within the table, whose first and last rows count.
 pub spec fn covers(fluid: Fluid, temperature: F64) -> Bool {
   fluid.rows[0].temperature <= temperature <= fluid.rows[fluid.rows.size - 1].temperature
@@ -44,7 +47,7 @@ pub fn Fluid.halfway(self, a: F64, b: F64) -> F64 {
 
 // Moves a temperature that was worked out back to the table's end, if only rounding puts it beyond.
 pub fn Fluid.snap_to_end(self, temperature: F64) -> F64 {
-  nearest = temperature.clamp(@lowest(), @highest())
+  nearest = @nearest(temperature)
   if temperature.is_near(nearest, rounding_at(nearest)) { nearest } else { temperature }
 }
 

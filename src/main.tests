@@ -772,7 +772,7 @@ test "a plate's whole reply has the fields that README.md names" with scenarios 
         + `"result":{"nusselt":100,"coefficient":150,"heat_rate":-30000},`
         + `"alternatives":[{"correlation":"b",`
         + `"result":{"nusselt":150,"coefficient":225,"heat_rate":-45000},"difference_percent":50}],`
-        + `"warnings":[]}`
+        + `"warnings":[],"cautions":[]}`
     expect reply.json_at("rounds")
       == `[{"properties":`
         + row.replace("T", "310")

@@ -5,7 +5,7 @@ import ./flow { Geometry, Pipe, Plate, Problem }
 import ./fluid { Fluid }
 import ./groups { Groups }
 import ./selection { Library }
-import ./units { Kelvin, Positive }
+import ./units { Flux, Kelvin, Positive }
 import ./validity { Conditions }
 
 pub const water_json: Str = embed "../examples/fluids/water.json"
@@ -34,6 +34,10 @@ pub fn correlation(name: Str) -> Correlation {
 pub fn pipe_problem(speed: Positive, inlet: Kelvin, wall: Kelvin) -> Problem {
   geometry = Geometry.pipe(Pipe { diameter: 0.02, length: 3.0 })
   Problem { geometry, speed, fluid_temperature: inlet, wall_temperature: wall }
+}
+
+pub fn pipe_under_flux(speed: Positive, inlet: Kelvin, flux: Flux) -> Problem {
+  Problem { ..pipe_problem(speed, inlet, inlet), wall_temperature: none, heat_flux: flux }
 }
 
 // A plate that's 1 m wide.

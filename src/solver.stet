@@ -444,7 +444,7 @@ pub fn solve(fluid: Fluid, library: Library, problem: Problem, named: Text? = no
 
     // An early estimate may overshoot the table on the way to an answer that's inside it, so the
     // next round is at the table's edge instead.
-    next = trial.next_temperature.clamp(fluid.lowest(), fluid.highest())
+    next = fluid.nearest(trial.next_temperature)
     prove identical(next, next_start(fluid, trial))
     prove identical(estimate, round.properties.temperature)
     is_at_rest = (next - estimate).abs() <= tolerance and is_wall_at_rest(round, trial)
@@ -542,7 +542,7 @@ fn outcome_at_rest(
     result: transfer,
     alternatives: alternatives(library, flow, last, trial),
     warnings: warnings.list(fluid, flow.problem, transfer),
-    cautions: [],
+    cautions: cautions.list(fluid, flow.problem, last.properties, transfer),
   })
 }
 
