@@ -495,6 +495,24 @@ test "an answer cautions a student when friction or buoyancy may put it far off"
   })
 }
 
+test "a plate whose mean wall is in the table is warned of a peak that isn't" with scenarios {
+  with_server(() => {
+    store_examples(log_in("admin"))
+    reply =
+      calculate(on_plate("water", 0.2, `"speed":0.3,"fluid_temperature":300,"heat_flux":80000`))
+    expect reply.json_at("outcome.result.wall_temperature").starts_with("369.95")
+    expect reply.int_at("outcome.warnings.size") == 1
+    temperature = reply.json_at("outcome.warnings.0.temperature")
+    expect temperature.to_float()?.to_fixed(2) == "404.93"
+    expect reply.json_at("outcome.warnings.0")
+      == `{"where":"peak","temperature":`
+        + temperature
+        + `,"lowest":280,"highest":370,`
+        + `"explanation":"The wall's peak temperature, at the trailing edge, is above the table. `
+        + `The fluid might boil, condense or freeze there, which the answer doesn't allow for."}`
+  })
+}
+
 test "a calculation without an answer sends only why, and the working" with scenarios {
   with_server(() => {
     admin = log_in("admin")
