@@ -101,7 +101,7 @@ fn mark_answer(case: Case, guess: Guess, valid: [Candidate], answer: Answer) {
 fn mark_warnings(case: Case, answer: Answer) {
   far_wall = answer.result.outlet_wall_temperature else answer.result.wall_temperature
   expect answer.warnings.map(warning => (Text(warning.place.name), warning.temperature))
-    == case.beyond_table(answer.result.outlet_temperature, far_wall)
+    == case.beyond_table(answer.result.outlet_temperature, far_wall, answer.result.coefficient)
   for warning in answer.warnings {
     expect warning.explanation.cut_text(" is ").0.contains(warning.place.name)
     expect warning.explanation.contains("above") == (warning.temperature > warning.highest)

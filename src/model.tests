@@ -153,19 +153,33 @@ fn Case.candidate(self, entry: Entry, groups: Values) -> Candidate? {
 }
 
 // The name and value of each temperature that an answer with these has to warn of.
-pub fn Case.beyond_table(self, outlet: F64?, far_wall: F64?) -> List<(Text, F64)> {
+pub fn Case.beyond_table(
+  self,
+  outlet: F64?,
+  far_wall: F64?,
+  coefficient: F64,
+) -> List<(Text, F64)> {
   (first, last) = @ends()
   candidates: List<(Text, F64?, F64)> = [
     ("fluid", @problem.fluid_temperature, 0.0),
     ("outlet", outlet, 1e-12),
     ("wall", @problem.wall_temperature, 0.0),
     ("wall", far_wall, 1e-12),
+    ("peak", @peak(coefficient), 1e-12),
   ]
 
-  candidates.filter_map(((name, given, slack)) => {
+  beyond = candidates.filter_map(((name, given, slack)) => {
     value = try given
     if value < first * (1.0 - slack) or value > last * (1.0 + slack) { (name, value) } else { none }
   })
+
+  has_wall = beyond.any(((name, _)) => name == "wall")
+  beyond.filter(((name, _)) => name != "peak" or not has_wall)
+}
+
+fn Case.peak(self, coefficient: F64) -> F64? {
+  if @problem.geometry is :pipe(_) { return none }
+  @problem.heat_flux.map(flux => @problem.fluid_temperature + 1.5 * flux / coefficient)
 }
 
 // The effects that an answer has to caution of, given where it settled and its own wall.

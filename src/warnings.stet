@@ -8,17 +8,18 @@ pub table Place | description: Str {
   fluid         | "The fluid's temperature"
   outlet        | "The outlet temperature"
   wall          | "The wall's temperature"
+  peak          | "The wall's peak temperature, at the trailing edge,"
 }
 
 pub data Warning { place: Place, temperature: F64, lowest: F64, highest: F64, explanation: Text }
 pub Warning is Json { place as "where" }
 
-// Whether this temperature, at this place, calls for a warning. Only one that was worked out is
+// Whether this temperature, at this place, is beyond the table. Only one that was worked out is
 // allowed rounding.
 spec fn is_beyond(fluid: Fluid, problem: Problem, place: Place, temperature: F64) -> Bool {
   (first, last) = (fluid.rows[0].temperature, fluid.rows[fluid.rows.size - 1].temperature)
   end = if temperature < first { first } else { last }
-  is_worked_out = place is :outlet or place is :wall and problem.heat_flux is not none
+  is_worked_out = place is :outlet | :peak or place is :wall and problem.heat_flux is not none
   not covers(fluid, temperature) and not (is_worked_out and is_at(temperature, end))
 }
 
@@ -28,10 +29,23 @@ spec fn temperature_at(place: Place, problem: Problem, transfer: Transfer) -> F6
     :outlet => transfer.outlet_temperature
     :wall if problem.heat_flux is none => problem.wall_temperature
     :wall => transfer.far_wall()
+    :peak if problem.geometry is :pipe(_) => none
+    :peak => problem.fluid_temperature + 1.5 * (try problem.heat_flux) / transfer.coefficient
   }
 }
 
-// Whether just the temperatures that are beyond the table are listed, once each and in order.
+spec fn is_beyond_at(fluid: Fluid, problem: Problem, transfer: Transfer, place: Place) -> Bool {
+  temperature_at(place, problem, transfer) is some(value)
+    and is_beyond(fluid, problem, place, value)
+}
+
+// A warning of the wall stands for its peak too.
+spec fn needs_warning(fluid: Fluid, problem: Problem, transfer: Transfer, place: Place) -> Bool {
+  is_beyond_at(fluid, problem, transfer, place)
+    and not (place is :peak and is_beyond_at(fluid, problem, transfer, :wall))
+}
+
+// Whether just the places that need a warning are listed, once each and in order.
 pub spec fn lists_warnings(
   fluid: Fluid,
   problem: Problem,
@@ -41,13 +55,12 @@ pub spec fn lists_warnings(
   opaque
   (every warning in listed {
     identical(temperature_at(warning.place, problem, transfer), some(warning.temperature))
-      and is_beyond(fluid, problem, warning.place, warning.temperature)
+      and needs_warning(fluid, problem, transfer, warning.place)
       and warning.lowest == fluid.rows[0].temperature
       and warning.highest == fluid.rows[fluid.rows.size - 1].temperature
   })
     and (every place: Place {
-      if temperature_at(place, problem, transfer) is some(value)
-          and is_beyond(fluid, problem, place, value) {
+      if needs_warning(fluid, problem, transfer, place) {
         any warning in listed { warning.place == place }
       }
     })
@@ -60,6 +73,7 @@ pub spec fn covers_all(fluid: Fluid, problem: Problem, transfer: Transfer) -> Bo
   covers(fluid, problem.fluid_temperature)
     and (if problem.wall_temperature is some(wall) { covers(fluid, wall) })
     and nearly_covers(fluid, transfer.outlet_temperature)
+    and nearly_covers(fluid, temperature_at(:peak, problem, transfer))
     and if problem.heat_flux is not none { nearly_covers(fluid, transfer.far_wall()) }
 }
 
