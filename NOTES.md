@@ -11,7 +11,7 @@
 4. Every rejected formula is listed with a condition that it really failed, and no valid formula is rejected.
 5. Only instructors change the tables and correlations, and what they saved isn't lost.
 6. The working is that of my own problem: each round follows from the one before, and the last gives my answer.
-7. If my fluid, my wall or my answer's outlet is beyond the table, my answer warns me of it, and it warns of nothing that's within the table. Under a flux, my wall is the answer's far wall: a pipe's `outlet_wall_temperature`, or a plate's `wall_temperature`.
+7. If my fluid, my wall or my answer's outlet is beyond the table, my answer warns me of it, and it warns of nothing that's within the table. Under a flux, my wall is the answer's far wall: a pipe's `outlet_wall_temperature`, or a plate's `wall_temperature`. If that gives a plate no warning, its peak counts too.
 8. Nobody but the admin that the server was started with can remove an admin, and nobody can remove that one.
 9. A formula for the other kind of wall never gives my answer, an alternative or a line of my working.
 10. Under a flux, my answer's heat rate is the flux times the area, heat runs from hot to cold, and no result has a temperature outside 1 to 100,000 K.
@@ -31,9 +31,9 @@
 - In a round where no correlation is valid, the one whose ranges are missed by the least stands in, marked `is_valid: false`. It never gives an answer.
 - A named correlation that misses only the bounds of its ranges is still tried, marked `is_valid: false`, and gives the answer if it's valid once the estimate comes to rest. If anything else rules it out in a round, that round has no trial and is the last. Under a flux, that includes an early `wall_estimate` beyond the table, if it needs `mu_over_mu_wall`.
 - An estimate that overshoots the table is moved back to its edge. If it still points outside from there, there's no answer. A mean that's beyond the edge by no more than a part in 1e12 is on it.
-- An answer is kept even if its fluid, outlet or wall is beyond the table, with a warning for each. A table includes its ends. An outlet or a far wall within a part in 1e12 of an end is at that end, and given temperatures are taken exactly. An alternative's temperatures give no warning.
+- An answer is kept even if its fluid, outlet or wall is beyond the table, with a warning for each. A table includes its ends. An outlet, a far wall or a peak within a part in 1e12 of an end is at that end, and given temperatures are taken exactly. An alternative's temperatures give no warning.
 - Alternatives are evaluated at the answer's final conditions.
-- Only what would be `solved` can be `impossible`. A far wall is compared with 1 and 100,000 K exactly, with no allowance for rounding.
+- Only what would be `solved` can be `impossible`. A far wall is compared with 1 and 100,000 K exactly, with no allowance for rounding. A plate's peak is only warned of, even if it's outside those.
 - A correlation is rejected if any step of its formula isn't finite, or its Nusselt number is outside 1e-9 to 1e12.
 - If the wall and the fluid are equally warm, or the flux is zero, no heat flows, and a correlation that's only for heating or cooling is rejected.
 - A plate transfers heat on one side. Boiling and freezing aren't detected.

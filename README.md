@@ -93,7 +93,7 @@ Everything is JSON in SI units, and **temperatures are in kelvin**. An error is 
 | `outside_table` | Properties were needed at a `temperature` beyond the table's `lowest` or `highest` |
 | `impossible` | The flux would need a far wall outside 1 to 100,000 K. It has that `temperature` and an `explanation` |
 
-**A warning** says that the fluid might boil, condense or freeze at a temperature that's beyond its table, which the answer doesn't allow for. It has `where`, that `temperature`, the table's `lowest` and `highest`, and an `explanation`. They come in the order of `where`: `fluid` (the problem's `fluid_temperature`), `outlet` (the answer's, in a pipe), `wall` (under a flux, the answer's far wall).
+**A warning** says that the fluid might boil, condense or freeze at a temperature that's beyond its table, which the answer doesn't allow for. It has `where`, that `temperature`, the table's `lowest` and `highest`, and an `explanation`. They come in the order of `where`: `fluid` (the problem's `fluid_temperature`), `outlet` (the answer's, in a pipe), `wall` (under a flux, the answer's far wall), `peak`. Only a plate under a flux has a *peak*, which is `fluid_temperature` + 1.5·q/h, and it's warned of only if the wall isn't. **The 1.5 is exact only for a laminar plate,** where that's the wall's temperature at the trailing edge.
 
 **A caution** says that the answer leaves an effect out, and may be far off. It has that `effect` and an `explanation`. Here V is the speed, and the wall is the problem's `wall_temperature`, or else the result's. They come in this order:
 - `friction`, if V²/(2·cp) exceeds both 1 K and a tenth of the distance between the wall's temperature and the fluid's. cp is the last round's.
@@ -103,7 +103,7 @@ Everything is JSON in SI units, and **temperatures are in kelvin**. An error is 
 
 ## What's proved and what's tested
 
-**Proved,** of every calculation that the solver returns. *The final conditions* are those of the last round, whether or not it settled. A group, a mean, an outlet or a far wall that's within a part in 1e12 of the end of a range or a table counts as at that end.
+**Proved,** of every calculation that the solver returns. *The final conditions* are those of the last round, whether or not it settled. A group, a mean, an outlet, a far wall or a peak that's within a part in 1e12 of the end of a range or a table counts as at that end.
 
 The working:
 - **The table.** Properties are read only within the table, on the straight line between two neighboring rows, apart from rounding. That includes the density and the wall's viscosity in the groups.
@@ -122,7 +122,7 @@ The answer:
 - **Heat never runs from cold to hot,** and the coefficient and the heat rate are finite. If the wall's temperature is given, a pipe's outlet is between its inlet and its wall, to within 1e-9 K. For such a pipe, all that rests on a check on every call that the fraction 1 − e^(−NTU) is from 0 to 1.
 - **Under a flux,** the heat rate is the flux times the area, and the wall temperatures are as described above, to within 1e-9 K. Neither the answer nor an alternative has a temperature outside 1 to 100,000 K.
 - **The alternatives** are all of the other valid correlations, and no others. Each is worked out at the answer's properties, and its difference is a percentage of the answer's Nusselt number. Under a flux, it lacks its wall temperatures exactly when its far wall is outside 1 to 100,000 K.
-- **The warnings.** There's one for each of the fluid, the outlet and the wall that's beyond the table's end, in that order, and no others. Each gives that temperature and the table's ends.
+- **The warnings.** There's one for each of the fluid, the outlet and the wall that's beyond the table's end, in that order. If the wall has none, a plate's peak that's beyond it has a last one. There are no others. Each gives that temperature and the table's ends.
 
 When there's no answer:
 - **One that the working reached is never withheld.** If the last trial is valid, its next estimate is in the table and no estimate moved by more than 0.0001 K, the outcome is `solved`. The one exception is a far wall outside 1 to 100,000 K, which is `impossible`.

@@ -508,7 +508,7 @@ test "a plate whose mean wall is in the table is warned of a peak that isn't" wi
       == `{"where":"peak","temperature":`
         + temperature
         + `,"lowest":280,"highest":370,`
-        + `"explanation":"The wall's peak temperature, at the trailing edge, is above the table. `
+        + `"explanation":"The wall's peak temperature is above the table. `
         + `The fluid might boil, condense or freeze there, which the answer doesn't allow for."}`
   })
 }

@@ -46,6 +46,10 @@ pub fn plate_problem(length: Positive, speed: Positive, from: Kelvin, wall: Kelv
   Problem { geometry, speed, fluid_temperature: from, wall_temperature: wall }
 }
 
+pub fn plate_under_flux(length: Positive, speed: Positive, from: Kelvin, flux: Flux) -> Problem {
+  Problem { ..plate_problem(length, speed, from, from), wall_temperature: none, heat_flux: flux }
+}
+
 pub fn heated_pipe(reynolds: F64) -> Conditions {
   groups = Groups { reynolds, prandtl: 1.0, peclet: reynolds, length_ratio: 50.0 }
   Conditions { shape: :pipe, wall: :temperature, direction: :heating, groups }

@@ -8,19 +8,24 @@ pub table Place | description: Str {
   fluid         | "The fluid's temperature"
   outlet        | "The outlet temperature"
   wall          | "The wall's temperature"
-  peak          | "The wall's peak temperature, at the trailing edge,"
+  peak          | "The wall's peak temperature"
 }
 
 pub data Warning { place: Place, temperature: F64, lowest: F64, highest: F64, explanation: Text }
 pub Warning is Json { place as "where" }
 
+spec fn is_clearly_beyond(fluid: Fluid, temperature: F64) -> Bool {
+  opaque
+  (first, last) = (fluid.rows[0].temperature, fluid.rows[fluid.rows.size - 1].temperature)
+  end = if temperature < first { first } else { last }
+  not covers(fluid, temperature) and not is_at(temperature, end)
+}
+
 // Whether this temperature, at this place, is beyond the table. Only one that was worked out is
 // allowed rounding.
 spec fn is_beyond(fluid: Fluid, problem: Problem, place: Place, temperature: F64) -> Bool {
-  (first, last) = (fluid.rows[0].temperature, fluid.rows[fluid.rows.size - 1].temperature)
-  end = if temperature < first { first } else { last }
   is_worked_out = place is :outlet | :peak or place is :wall and problem.heat_flux is not none
-  not covers(fluid, temperature) and not (is_worked_out and is_at(temperature, end))
+  if is_worked_out { is_clearly_beyond(fluid, temperature) } else { not covers(fluid, temperature) }
 }
 
 spec fn temperature_at(place: Place, problem: Problem, transfer: Transfer) -> F64? {
@@ -90,22 +95,38 @@ pub fn list(fluid: Fluid, problem: Problem, transfer: Transfer) -> List<Warning>
     found.push(warn(fluid, :fluid, problem.fluid_temperature))
   }
 
-  if transfer.outlet_temperature is some(outlet)
-      and not is_within(fluid, fluid.snap_to_end(outlet)) {
+  if transfer.outlet_temperature is some(outlet) and is_past_rounding(fluid, outlet) {
     found.push(warn(fluid, :outlet, outlet))
   }
 
   if problem.wall_temperature is some(given) {
     if not is_within(fluid, given) { found.push(warn(fluid, :wall, given)) }
-  } else if transfer.far_wall() is some(wall) and not is_within(fluid, fluid.snap_to_end(wall)) {
+  } else if transfer.far_wall() is some(wall) and is_past_rounding(fluid, wall) {
     found.push(warn(fluid, :wall, wall))
+  } else if peak_of(problem, transfer) is some(peak) and is_past_rounding(fluid, peak) {
+    found.push(warn(fluid, :peak, peak))
   }
 
   found
 }
 
+// The trailing edge of a plate under a flux. The factor is exact only if the flow is laminar.
+fn peak_of(problem: Problem, transfer: Transfer) -> F64? {
+  flux = try problem.heat_flux
+  if problem.geometry is :pipe(_) { return none }
+  problem.fluid_temperature + 1.5 * flux / transfer.coefficient
+}
+
 fn is_within(fluid: Fluid, temperature: F64) -> Bool {
   fluid.lowest() <= temperature <= fluid.highest()
+}
+
+// Whether a temperature that was worked out is beyond the table by more than rounding.
+fn is_past_rounding(fluid: Fluid, temperature: F64) -> Bool {
+  claim result == is_clearly_beyond(fluid, temperature)
+  claim result or nearly_covers(fluid, temperature)
+
+  not is_within(fluid, fluid.snap_to_end(temperature))
 }
 
 fn warn(fluid: Fluid, place: Place, temperature: F64) -> Warning {

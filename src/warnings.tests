@@ -103,3 +103,37 @@ test "under a flux, the far wall is allowed the same rounding" {
   found = list(samples.water(), Problem { ..problem, geometry: plate }, on_plate)
   expect found.map(warning => warning.place) == places
 }
+
+test "under a flux, a plate is warned of its peak, unless it's warned of its wall" {
+  cases: List<(F64, Text, List<Text>)> = [
+    (80_000.0, "369.95", ["peak 404.93 above"]),
+    (50_000.0, "345.60", []),
+    (90_000.0, "377.67", ["wall 377.67 above"]),
+    (-15_000.0, "284.21", ["peak 276.32 below"]),
+  ]
+
+  for (flux, wall, expected) in cases {
+    problem = samples.plate_under_flux(length: 0.2, speed: 0.3, from: 300.0, flux: flux)
+    :solved(answer) = solver.solve(samples.water(), samples.library(), problem).outcome
+      else panic("there's no answer")
+    expect answer.result.wall_temperature?.to_fixed(2) == wall
+    expect summaries(answer.warnings) == expected
+  }
+}
+
+test "a plate's peak is allowed the far wall's rounding, and a pipe has no peak" {
+  (end, outward) = each((280.0, -1.0), (370.0, 1.0))
+  part = each(0.9e-12, 1.1e-12)
+  places: List<Place> = if part < 1e-12 { [] } else { [:peak] }
+  flux = (end * (1.0 + outward * part) - 300.0) / 1.5
+  problem = samples.plate_under_flux(length: 1.0, speed: 1.0, from: 300.0, flux: flux)
+  transfer = Transfer {
+    nusselt: 1.0,
+    coefficient: 1.0,
+    heat_rate: flux,
+    wall_temperature: 300.0 + flux,
+  }
+
+  expect list(samples.water(), problem, transfer).map(warning => warning.place) == places
+  expect list(samples.water(), Problem { ..problem, geometry: pipe(3.0) }, transfer).is_empty()
+}
