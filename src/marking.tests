@@ -5,8 +5,8 @@ import ./correlation { WallKind }
 import ./drawn { Substance }
 import ./flow { Transfer }
 import ./groups { Group }
-import ./model { Candidate, Case, Guess }
-import ./solver { Answer, Calculation, Round }
+import ./model { Candidate, Case, Ending, Guess }
+import ./solver { Answer, Calculation, Outcome, Round }
 
 fn is_close(found: F64?, expected: F64?) -> Bool {
   wanted = expected else return found is none
@@ -18,9 +18,19 @@ fn guess_of(case: Case, round: Round) -> Guess {
   Guess { temperature: round.properties.temperature, wall }
 }
 
+table ending_of(outcome: Outcome) -> Ending {
+  :solved(_)                                => :solved
+  :not_settled                              => :not_settled
+  :no_valid_correlation or :named_not_valid => :not_valid
+  :outside_table(_)                         => :outside_table
+  :impossible(_)                            => :impossible
+}
+
 fn solve_and_mark(case: Case) -> Calculation {
   library = Map.of(case.entries, entry => (entry.name, entry.correlation))
   calculation = solver.solve(case.fluid, library, case.problem, case.named)
+  shown = case.shown()
+  expect ending_of(calculation.outcome) == shown.ending
   last = calculation.rounds.last() else {
     expect model.look_up(case.fluid.rows, case.start(), row => row.density) is none
     return calculation
@@ -188,4 +198,17 @@ test "drawn names give answers that the service wouldn't have picked, and both k
   }
 
   expect seen.size == 4
+}
+
+test "naming a drawn answer's correlation gets an answer, and its alternatives agree with the model" {
+  (substance, is_pipe, wall) = (each(Substance.all), each(true, false), each(WallKind.all))
+  var rng = random.new(2)
+  for _ in 0..200 {
+    case = drawn.case(edit rng, substance, is_pipe, wall)
+    :solved(picked) = solve_and_mark(case).outcome else continue
+    expect solve_and_mark(Case { ..case, named: picked.correlation }).outcome is :solved(_)
+    for other in picked.alternatives {
+      _ = solve_and_mark(Case { ..case, named: other.correlation })
+    }
+  }
 }

@@ -1,5 +1,5 @@
-// One round of a calculation, done slowly from the textbook and NOTES.md. It uses the program's
-// types, and none of its functions.
+// A calculation, done slowly from the textbook and NOTES.md. It uses the program's types, and
+// none of its functions.
 import math { pi }
 import ./correlation { Correlation }
 import ./flow { Problem }
@@ -268,4 +268,62 @@ fn Case.heat_from(self, flux: F64, guess: Guess, nusselt: F64) -> Heat {
       }
     }
   }
+}
+
+pub type Ending = solved | not_settled | not_valid | outside_table | impossible
+
+pub data Working { first: Guess, is_second: Bool, last: Guess, ending: Ending }
+
+// The working that the student is shown.
+pub fn Case.shown(self) -> Working {
+  wall = @problem.wall_temperature else @problem.fluid_temperature
+  first = @work(Guess { temperature: @start(), wall }, is_second: false)
+  if first.ending is :solved { return first }
+
+  unnamed = if @named is none { first } else { Case { ..self, named: none }.shown() }
+  is_offered = unnamed.ending is :solved and @tried(unnamed.last)?.miss == 0.0
+  if not is_offered { return first }
+  second = @work(unnamed.last, is_second: true)
+  if second.ending is :solved { second } else { first }
+}
+
+fn Case.work(self, first: Guess, is_second: Bool) -> Working {
+  if @is_outside(first.temperature) {
+    return Working { first, is_second, last: first, ending: :outside_table }
+  }
+
+  var last = first
+  for _ in 0..100 {
+    tried = @tried(last) else return Working { first, is_second, last, ending: :not_valid }
+    heat = @heat(last, tried.nusselt)
+    next = Guess {
+      temperature: @nearest_in_table(heat.next_temperature),
+      wall: heat.wall else last.wall,
+    }
+
+    if next.temperature.is_near(last.temperature, 1e-4) and next.wall.is_near(last.wall, 1e-4) {
+      return Working { first, is_second, last, ending: @ending_at_rest(tried, heat) }
+    }
+
+    last = if is_second { last.halfway_to(next) } else { next }
+  }
+
+  Working { first, is_second, last, ending: :not_settled }
+}
+
+pub fn Guess.halfway_to(self, next: Guess) -> Guess {
+  Guess {
+    temperature: 0.5 * @temperature + 0.5 * next.temperature,
+    wall: 0.5 * @wall + 0.5 * next.wall,
+  }
+}
+
+fn Case.is_outside(self, mean: F64) -> Bool {
+  not mean.is_near(@nearest_in_table(mean), 1e-12 * mean.abs())
+}
+
+fn Case.ending_at_rest(self, tried: Candidate, heat: Heat) -> Ending {
+  if tried.miss > 0.0 { return :not_valid }
+  if @is_outside(heat.next_temperature) { return :outside_table }
+  if heat.is_possible() { :solved } else { :impossible }
 }

@@ -466,6 +466,13 @@ pub fn solve(fluid: Fluid, library: Library, problem: Problem, named: Text? = no
   }
 }
 
+// If the service picks a correlation for my problem, naming it gets me an answer.
+pub proof fn its_choice_can_be_named(fluid: Fluid, library: Library, problem: Problem) {
+  claim if solve(fluid, library, problem).outcome is :solved(answer) {
+    solve(fluid, library, problem, answer.correlation).outcome is :solved(_)
+  }
+}
+
 // A wall whose temperature is given has nothing to settle.
 fn is_wall_at_rest(round: Round, trial: Trial) -> Bool {
   estimate = round.wall_estimate else return true
