@@ -1,9 +1,5 @@
 # Notes
 
-## Open questions about the spec
-- What should a student get who names a correlation that isn't valid for their problem? The ticket says that the answer is the named one's, but rules 1 and 9 outrank it, and rule 11 forbids another. So there's no answer, and the status is `named_not_valid`, since `no_valid_correlation` would be false whenever another is valid.
-- Should a named correlation that needs `mu_over_mu_wall` survive an early wall estimate that overshoots the table? README.md's pipe with a flux of 250000, naming sieder-tate, gets no answer, since round 2's wall is at 371.8 K. With no name, sieder-tate is an alternative, with its wall at 358.7 K. Going on would take another correlation or a wall estimate that's moved to the table's edge, and the ticket allows neither.
-
 ## Rules that must always hold
 1. The formula behind my answer is valid at the final conditions, and so is every formula that it's compared with.
 2. No property is taken from beyond the ends of the fluid's table.
@@ -17,14 +13,17 @@
 10. Under a flux, my answer's heat rate is the flux times the area, heat runs from hot to cold, and no result has a temperature outside 1 to 100,000 K.
 11. If I name a correlation, no other one gives my answer or a line of my working.
 12. If friction or buoyancy may put my answer far off, by README.md's rules of thumb, my answer cautions me of it.
+13. If the service picks a correlation for my problem, naming it gets me an answer.
+14. If my first working solves my problem, I get its correlation, numbers and working.
+15. A second working's answer is as valid, as settled and as much within the table as any other.
 
 ## Other rules
 - The wall has one temperature all over, or one heat flux. A `wall_temperature` or `heat_flux` that's null counts as left out.
 - A problem may name a stored `correlation`, which is used in place of the least uncertain one. A null counts as left out. Alternatives and rejections still come from the whole library.
 - Every correlation's properties are read at the same estimate: the mean of a pipe's inlet and outlet, or a plate's film temperature. A given wall temperature fixes the second, so that plate takes one round.
-- Under a flux, a plate starts at the fluid's temperature, or the table's nearer edge if that's beyond it. Each round reads every property, density included, at its own estimate.
-- Under a flux, the first `wall_estimate` is the fluid's temperature, and each later one is the last trial's `next_wall_temperature`. It's never moved to the table's edge, even by a rounding, and the working may show one below absolute zero.
-- The estimate follows one path from a pipe's inlet, and no correlation is iterated by itself unless it's named. So a flow that enters laminar and comes to rest in transition gets no answer.
+- Under a flux, a plate's first working starts at the fluid's temperature, or the table's nearer edge if that's beyond it. Each round reads every property, density included, at its own estimate.
+- Under a flux, a first working's `wall_estimate` starts at the fluid's temperature, and each later one is the last trial's `next_wall_temperature`. Neither working moves it to the table's edge, even by a rounding, and the working may show one below absolute zero.
+- A working follows one path, and no correlation is iterated by itself unless it's named. So a flow that enters laminar and comes to rest in transition gets no answer.
 - A range includes its ends. A group within a part in 1e12 of an end is at that end, so the working may show an `L_over_D` of 9.999999999999998 for a correlation that needs 10.
 - Properties are interpolated linearly. Only the estimate has to be in the table, and a pipe's inlet, whose density sets the mass flow. A wall outside the table rules out just the correlations that need `mu_over_mu_wall`. Under a flux, that goes by each round's `wall_estimate`.
 - A correlation's conditions are checked in the order shape, wall, direction, ranges, result.

@@ -82,6 +82,7 @@ Everything is JSON in SI units, and **temperatures are in kelvin**. An error is 
 **A calculation** gets status 200 even if it has no answer. It has:
 - `rounds`: the working. Each has the `properties` at the estimated temperature, the `conditions` that follow, and a `trial` of one correlation, which gives the next estimate. Under a flux, each also has a `wall_estimate`, at which `mu_over_mu_wall` is read, and its trial has a `next_wall_temperature`. The conditions' `wall` is `temperature` or `flux`, and the last round's are the final conditions.
 - `rejected`: each correlation that's invalid at the final conditions, with the first condition that it `failed` and an `explanation`.
+- `second_working`: true if the rounds are those of a second working, as described below.
 - `outcome`, whose `status` is one of these:
 
 | Status | Meaning |
@@ -92,6 +93,11 @@ Everything is JSON in SI units, and **temperatures are in kelvin**. An error is 
 | `named_not_valid` | The named correlation isn't valid at the final conditions, and its entry in `rejected` says why. Others may be valid. If more than the bounds of its ranges rule it out, the last round has no `trial` |
 | `outside_table` | Properties were needed at a `temperature` beyond the table's `lowest` or `highest` |
 | `impossible` | The flux would need a far wall outside 1 to 100,000 K. It has that `temperature` and an `explanation` |
+
+**A second working** is tried for some problems whose first gets no answer:
+- If the problem names a correlation, and with no name it's `solved` with that one as its answer or an alternative, the second working starts from the estimates of the unnamed reply's last round.
+
+In a second working, each estimate, the wall's too, moves only halfway to where a first working's next round would put it. It chooses correlations and comes to rest in the same way, going by the whole step, within 100 rounds. If it's `solved`, it's the reply, with only its own rounds. Otherwise the reply is the first working's.
 
 **A warning** says that the fluid might boil, condense or freeze at a temperature that's beyond its table, which the answer doesn't allow for. It has `where`, that `temperature`, the table's `lowest` and `highest`, and an `explanation`. They come in the order of `where`: `fluid` (the problem's `fluid_temperature`), `outlet` (the answer's, in a pipe), `wall` (under a flux, the answer's far wall), `peak`. Only a plate under a flux has a *peak*, which is `fluid_temperature` + 1.5·q/h, and it's warned of only if the wall isn't. **The 1.5 is exact only for a laminar plate,** where that's the wall's temperature at the trailing edge.
 
@@ -131,7 +137,7 @@ When there's no answer:
 - `named_not_valid` comes only when the named one is invalid in the last round. That can be the first, since a round with no trial ends the working.
 - `outside_table` comes only when the first estimate, or the one that the last round gave, is beyond the table.
 
-**No answer doesn't prove that the problem has none.** The working follows one path, and a correlation may be valid and settle at a temperature that it never reached. So even naming the one that the service would pick can give `named_not_valid`. REVIEWS.md has examples.
+**No answer doesn't prove that the problem has none.** The working follows one path, and a correlation may be valid and settle at a temperature that it never reached. **So a problem may still get no answer where naming a correlation would give one.** The pipe above, at 0.09 m/s with its wall at 360 K, gets `no_valid_correlation`, but naming `gnielinski` solves it.
 
 **Also proved,** taking the server library's word for who is signed in and what its tables do:
 - No route changes a fluid or a correlation for anyone but an instructor.

@@ -3,8 +3,9 @@ import ./samples
 import ./solver { Answer, Calculation }
 
 fn answer_to(fluid: Fluid, problem: Problem) -> Answer {
-  :solved(answer) =
-    solver.solve(fluid, samples.library(), problem).outcome else panic("there's no answer")
+  calculation = solver.solve(fluid, samples.library(), problem)
+  :solved(answer) = calculation.outcome else panic("there's no answer")
+  expect not calculation.second_working
   answer
 }
 

@@ -348,6 +348,17 @@ test "a student who names an invalid correlation gets no answer, and is told why
   })
 }
 
+test "every calculation says whether it shows a second working" with scenarios {
+  with_server(() => {
+    store_examples(log_in("admin"))
+    strong = water_under_flux("250000")
+    expect calculate(naming(strong, `"sieder-tate"`)).json_at("second_working") == "true"
+    for problem in [strong, naming(strong, `"hausen"`), strong.replace(":300", ":27")] {
+      expect calculate(problem).json_at("second_working") == "false"
+    }
+  })
+}
+
 test "a correlation that's malformed, unknown or deleted is refused" with scenarios {
   with_server(() => {
     admin = log_in("admin")

@@ -5,7 +5,7 @@ import ./correlation { WallKind }
 import ./drawn { Substance }
 import ./flow { Transfer }
 import ./groups { Group }
-import ./model { Candidate, Case, Ending, Guess }
+import ./model { Candidate, Case, Ending, Guess, Working }
 import ./solver { Answer, Calculation, Outcome, Round }
 
 fn is_close(found: F64?, expected: F64?) -> Bool {
@@ -31,22 +31,13 @@ fn solve_and_mark(case: Case) -> Calculation {
   calculation = solver.solve(case.fluid, library, case.problem, case.named)
   shown = case.shown()
   expect ending_of(calculation.outcome) == shown.ending
+  expect calculation.second_working == shown.is_second
   last = calculation.rounds.last() else {
     expect model.look_up(case.fluid.rows, case.start(), row => row.density) is none
     return calculation
   }
 
-  var estimate = case.start()
-  var wall_estimate: F64? = case.problem.heat_flux.map(_ => case.problem.fluid_temperature)
-  for round in calculation.rounds {
-    expect is_close(round.properties.temperature, estimate) and round.wall_estimate == wall_estimate
-    mark_round(case, round)
-    if round.trial is some(trial) {
-      estimate = trial.next_temperature.clamp(case.fluid.lowest(), case.fluid.highest())
-      wall_estimate = trial.next_wall_temperature
-    }
-  }
-
+  mark_working(case, shown, calculation.rounds)
   guess = guess_of(case, last)
   valid = case.candidates(guess).filter(found => found.miss == 0.0)
   listed =
@@ -64,6 +55,27 @@ fn solve_and_mark(case: Case) -> Calculation {
   }
 
   calculation
+}
+
+fn mark_working(case: Case, shown: Working, rounds: [Round]) {
+  // A second working may start where another ended, so its first wall may differ by a rounding.
+  first_wall = guess_of(case, rounds[0]).wall
+  expect first_wall == shown.first.wall
+    or shown.is_second and is_close(first_wall, shown.first.wall)
+
+  var expected = Guess { ..shown.first, wall: first_wall }
+  for round in rounds {
+    expect is_close(round.properties.temperature, expected.temperature)
+    expect round.wall_estimate == case.problem.heat_flux.map(_ => expected.wall)
+    mark_round(case, round)
+    trial = round.trial else continue
+    next = Guess {
+      temperature: trial.next_temperature.clamp(case.fluid.lowest(), case.fluid.highest()),
+      wall: trial.next_wall_temperature else expected.wall,
+    }
+
+    expected = if shown.is_second { guess_of(case, round).halfway_to(next) } else { next }
+  }
 }
 
 fn mark_round(case: Case, round: Round) {

@@ -154,7 +154,7 @@ test "the working stops once the wall's estimate leaves the table, if the named 
 test "naming the service's own choice gets its answer, though the first round can't use it" {
   problem = samples.plate_under_flux(length: 1.0, speed: 0.2, from: 310.0, flux: 6e4)
   calculation = solve_water(problem, "plate-mixed")
-  expect calculation.outcome == solve_water(problem, none).outcome
+  expect calculation.outcome == solve_water(problem, none).outcome and calculation.second_working
   result = answer_by(calculation, "plate-mixed", rounds: 1).result
   expect rounded(calculation.rounds[0].properties.temperature) == "361.24"
   expect rounded(result.nusselt) == "867.92" and rounded(result.wall_temperature) == "412.47"
@@ -168,5 +168,8 @@ test "naming a valid alternative gets an answer, though its wall first overshoot
   expect rounded(answer.result.wall_temperature) == "358.84"
   expect rounded(answer.result.outlet_wall_temperature) == "376.84"
   expect differences(answer) == ["dittus-boelter-heating -14.22", "gnielinski -5.68"]
-  expect solve_water(under_flux(2.5e5), "hausen").outcome is :named_not_valid
+  expect calculation.second_working
+
+  invalid = solve_water(under_flux(2.5e5), "hausen")
+  expect invalid.outcome is :named_not_valid and not invalid.second_working
 }

@@ -1,5 +1,5 @@
 // Repeats a calculation until the temperature at which properties are read settles, and under a
-// flux the wall's too.
+// flux the wall's too. Some problems that get no answer that way are given a second working.
 import json { Json }
 import ./cautions { Caution }
 import ./flow {
@@ -70,7 +70,12 @@ pub Outcome is Json { tag = :member("status") }
 
 // The final conditions are those of the last round, and `rejected` is judged by them. There are no
 // rounds if the first estimate is outside the table.
-pub data Calculation is Json { outcome: Outcome, rejected: List<Rejection>, rounds: List<Round> }
+pub data Calculation is Json {
+  outcome: Outcome,
+  rejected: List<Rejection>,
+  rounds: List<Round>,
+  second_working: Bool,
+}
 
 // Whether the round's conditions and heat transfer come from its own properties, and the estimate
 // that follows from the answer is in the table and within 0.0001 K of the one that led to it. Under
@@ -163,12 +168,29 @@ spec fn next_start(fluid: Fluid, trial: Trial) -> F64 {
   trial.next_temperature
 }
 
-// Whether each round starts from the estimates that the one before it gave.
-spec fn is_chained(fluid: Fluid, rounds: [Round]) -> Bool {
+// Whether these are the estimates that the round gave, or in a second working, are halfway to
+// those.
+spec fn leads_to(fluid: Fluid, round: Round, is_second: Bool, estimate: F64, wall: F64?) -> Bool {
+  trial = round.trial else return false
+  if not is_second {
+    return estimate == next_start(fluid, trial) and identical(wall, trial.next_wall_temperature)
+  }
+
+  estimate == (round.properties.temperature + next_start(fluid, trial)) / 2.0
+    and if round.wall_estimate is some(from) {
+      trial.next_wall_temperature is some(to) and identical(wall, some((from + to) / 2.0))
+    }
+}
+
+spec fn is_chained(fluid: Fluid, rounds: [Round], is_second: Bool) -> Bool {
   every i in 1..rounds.size {
-    rounds[i - 1].trial is some(trial)
-      and rounds[i].properties.temperature == next_start(fluid, trial)
-      and identical(rounds[i].wall_estimate, trial.next_wall_temperature)
+    leads_to(
+      fluid,
+      rounds[i - 1],
+      is_second,
+      rounds[i].properties.temperature,
+      rounds[i].wall_estimate,
+    )
   }
 }
 
@@ -269,6 +291,58 @@ spec fn suits_wall(library: Library, problem: Problem, name: Text) -> Bool {
 pub fn solve(fluid: Fluid, library: Library, problem: Problem, named: Text? = none) -> Calculation {
   require if named is some(name) { library.has(name) }
 
+  // The reply is one whole working, so all that's claimed of `work` holds of it.
+  spec usual = work(fluid, library, problem, named)
+  claim result.second_working or identical(result, usual)
+  claim if result.second_working {
+    any restart: Round {
+      can_restart_from(fluid, problem, restart)
+        and identical(result, work(fluid, library, problem, named, restart))
+    }
+  }
+
+  // A second working is shown only to give an answer where the first gave none.
+  claim if result.second_working {
+    result.outcome is :solved(_) and usual.outcome is not :solved(_)
+  }
+
+  first = work(fluid, library, problem, named)
+  if first.outcome is :solved(_) { return first }
+  restart = restart_for_name(fluid, library, problem, named else return first) else return first
+  second = work(fluid, library, problem, named, restart)
+  if second.outcome is :solved(_) { second } else { first }
+}
+
+// The last round of the reply with no name, if this correlation is its answer or an alternative.
+fn restart_for_name(fluid: Fluid, library: Library, problem: Problem, name: Text) -> Round? {
+  unnamed = work(fluid, library, problem, named: none)
+  :solved(answer) = unnamed.outcome else return none
+  is_offered =
+    answer.correlation == name or answer.alternatives.any(other => other.correlation == name)
+  if is_offered { unnamed.rounds.last() } else { none }
+}
+
+// Whether a working of this problem could have this round's estimates.
+spec fn can_restart_from(fluid: Fluid, problem: Problem, round: Round) -> Bool {
+  covers(fluid, round.properties.temperature)
+    and (round.wall_estimate is none) == (problem.heat_flux is none)
+    and if problem.geometry is :plate(_) and problem.heat_flux is none {
+      round.properties.temperature == problem.first_estimate(fluid)
+    }
+}
+
+// One working. With a round to restart from, it's a second working, which starts where that round
+// did and takes half steps.
+fn work(
+  fluid: Fluid,
+  library: Library,
+  problem: Problem,
+  named: Text?,
+  restart: Round? = none,
+) -> Calculation {
+  require if named is some(name) { library.has(name) }
+  proved require if restart is some(round) { can_restart_from(fluid, problem, round) }
+
   // The answer's correlation is valid at the final conditions.
   claim if result.outcome is :solved(answer) {
     result.rounds.last() is some(last)
@@ -343,10 +417,16 @@ pub fn solve(fluid: Fluid, library: Library, problem: Problem, named: Text? = no
     has_groups_of(fluid, problem, round.properties, round.wall_estimate, round.conditions.groups)
   }
 
-  // The working starts from the first estimate, and goes on only while that moves.
-  claim if result.rounds.first() is some(first) {
+  // The working starts from the first estimate or the restart's, and goes on only while that moves.
+  claim result.second_working == (restart is not none)
+  claim if restart is none and result.rounds.first() is some(first) {
     first.properties.temperature == problem.first_estimate(fluid)
       and if first.wall_estimate is some(wall) { wall == problem.fluid_temperature }
+  }
+
+  claim if restart is some(round) and result.rounds.first() is some(first) {
+    first.properties.temperature == round.properties.temperature
+      and identical(first.wall_estimate, round.wall_estimate)
   }
 
   claim every round in result.rounds {
@@ -354,7 +434,7 @@ pub fn solve(fluid: Fluid, library: Library, problem: Problem, named: Text? = no
   }
 
   claim if problem.geometry is :plate(_) and problem.heat_flux is none { result.rounds.size <= 1 }
-  claim is_chained(fluid, result.rounds) and result.rounds.size <= 100
+  claim is_chained(fluid, result.rounds, result.second_working) and result.rounds.size <= 100
   claim every i in 0..result.rounds.size - 1 { is_moving(fluid, result.rounds[i]) }
 
   // Each line of the working is right, and the last one is the answer's.
@@ -412,35 +492,39 @@ pub fn solve(fluid: Fluid, library: Library, problem: Problem, named: Text? = no
       and result.rejected.is_empty()
   }
 
+  is_second = restart is not none
   flow = Flow.of(fluid, problem) else {
     outcome = outside_table(fluid, problem.first_estimate(fluid))
-    return Calculation { outcome, rejected: [], rounds: [] }
+    return Calculation { outcome, rejected: [], rounds: [], second_working: is_second }
   }
 
-  var estimate = problem.first_estimate(fluid), wall_estimate = problem.first_wall_estimate()
+  (start, wall_start): (F64, F64?) = match restart {
+    some(round) => (round.properties.temperature, round.wall_estimate)
+    none => (problem.first_estimate(fluid), problem.first_wall_estimate())
+  }
+
+  var estimate = start, wall_estimate = wall_start
   var rounds = List<Round>()
   loop {
     // The rounds so far form a chain that hasn't come to rest, and `estimate` is its next link.
-    invariant is_chained(fluid, rounds) and every round in rounds { is_moving(fluid, round) }
+    invariant is_chained(fluid, rounds, is_second)
+      and every round in rounds { is_moving(fluid, round) }
     invariant every round in rounds { is_read_from(fluid, round.properties) }
     invariant (wall_estimate is none) == (problem.heat_flux is none)
     invariant if problem.geometry is :plate(_) and problem.heat_flux is none { rounds.is_empty() }
 
     invariant match rounds.last() {
-      some(last) => last.trial is some(trial)
-        and identical(estimate, next_start(fluid, trial))
-        and identical(wall_estimate, trial.next_wall_temperature)
-        and rounds[0].properties.temperature == problem.first_estimate(fluid)
-        and identical(rounds[0].wall_estimate, problem.first_wall_estimate())
-      none => identical(estimate, problem.first_estimate(fluid))
-        and identical(wall_estimate, problem.first_wall_estimate())
+      some(last) => leads_to(fluid, last, is_second, estimate, wall_estimate)
+        and rounds[0].properties.temperature == start
+        and identical(rounds[0].wall_estimate, wall_start)
+      none => identical(estimate, start) and identical(wall_estimate, wall_start)
     }
 
     properties = fluid.properties_at(estimate) else panic("every estimate is within the table")
     round = work_round(fluid, library, named, flow, properties, wall_estimate)
     rounds.push(round)
 
-    trial = round.trial else return conclude(not_valid(named), library, rounds)
+    trial = round.trial else return conclude(not_valid(named), library, rounds, is_second)
 
     // An early estimate may overshoot the table on the way to an answer that's inside it, so the
     // next round is at the table's edge instead.
@@ -452,18 +536,32 @@ pub fn solve(fluid: Fluid, library: Library, problem: Problem, named: Text? = no
     prove 1.0 <= estimate <= 100_000.0
     prove if next == estimate { (next - estimate).abs() <= tolerance }
     if is_at_rest {
-      if not trial.is_valid { return conclude(not_valid(named), library, rounds) }
+      if not trial.is_valid {
+        return conclude(not_valid(named), library, rounds, is_second)
+      }
+
       spec transfer = flow.transfer(properties, trial.nusselt)
       prove identical(trial.next_wall_temperature, transfer.wall_temperature)
       prove if problem.heat_flux is not none { wall_has_settled(round, transfer) }
       proof rests_at_mean(fluid, flow, round, trial, transfer)
-      return conclude(outcome_at_rest(fluid, library, flow, round, trial), library, rounds)
+      return conclude(
+        outcome_at_rest(fluid, library, flow, round, trial),
+        library,
+        rounds,
+        is_second,
+      )
     }
 
-    if rounds.size == max_rounds { return conclude(:not_settled, library, rounds) }
-    estimate = next
-    wall_estimate = trial.next_wall_temperature
+    if rounds.size == max_rounds { return conclude(:not_settled, library, rounds, is_second) }
+    estimate = step(estimate, next, is_second)
+    if wall_estimate is some(from) {
+      wall_estimate = trial.next_wall_temperature.map(to => step(from, to, is_second))
+    }
   }
+}
+
+fn step(from: F64, to: F64, is_second: Bool) -> F64 {
+  if is_second { (from + to) / 2.0 } else { to }
 }
 
 // If the service picks a correlation for my problem, naming it gets me an answer.
@@ -587,9 +685,14 @@ fn outside_table(fluid: Fluid, temperature: F64) -> Outcome {
   :outside_table(OutsideTable { temperature, lowest: fluid.lowest(), highest: fluid.highest() })
 }
 
-fn conclude(take outcome: Outcome, library: Library, take rounds: List<Round>) -> Calculation {
+fn conclude(
+  take outcome: Outcome,
+  library: Library,
+  take rounds: List<Round>,
+  second_working: Bool,
+) -> Calculation {
   require not rounds.is_empty()
 
   rejected = selection.rejections(library, rounds[rounds.size - 1].conditions)
-  Calculation { outcome, rejected, rounds }
+  Calculation { outcome, rejected, rounds, second_working }
 }
