@@ -1,0 +1,42 @@
+// Problems whose first working doesn't settle. The expected numbers are the owner's.
+import ./flow { Problem }
+import ./samples
+import ./solver { Calculation }
+
+fn solve_water(problem: Problem, named: Text? = none) -> Calculation {
+  solver.solve(samples.water(), samples.library(), problem, named)
+}
+
+fn temperatures(calculation: Calculation) -> List<Text> {
+  calculation.rounds.map(round => round.properties.temperature.to_fixed(2))
+}
+
+fn flipping_plate() -> Problem {
+  samples.plate_under_flux(length: 0.7, speed: 0.5, from: 280.0, flux: 6e4)
+}
+
+test "a plate that flips with whole steps is solved with half steps" {
+  calculation = solve_water(flipping_plate())
+  expect calculation.outcome is :solved(_) and calculation.second_working
+  expect temperatures(calculation) is ["280.00", _, _, _, _, _, _, "315.59"]
+
+  :solved(answer) = calculation.outcome else panic("there's no answer")
+  expect answer.correlation == "plate-mixed"
+  expect answer.result.wall_temperature?.to_fixed(2) == "351.19"
+  expect answer.warnings is [only]
+    and only.place is :peak
+    and only.temperature.to_fixed(2) == "386.78"
+  expect answer.cautions is [only] and only.effect is :buoyancy
+}
+
+test "the correlation that a second working picks can be named too" {
+  named = solve_water(flipping_plate(), "plate-mixed")
+  expect named.outcome == solve_water(flipping_plate()).outcome
+  expect named.second_working and temperatures(named) == ["315.59"]
+}
+
+test "if neither working settles, the first is shown" {
+  calculation = solve_water(samples.pipe_problem(speed: 0.07, inlet: 340.0, wall: 280.0))
+  expect calculation.outcome is :not_settled and not calculation.second_working
+  expect calculation.rounds.size == 100 and temperatures(calculation)[98..] == ["329.88", "320.37"]
+}
