@@ -53,6 +53,21 @@ pub fn with_name(edit rng: Rng, given: Case) -> Case {
   Case { ..given, named: pool[rng.below(pool.size)].name }
 }
 
+// Water on a plate that a flux warms from about where its flow turns turbulent. The Nusselt number
+// is steep there, so whole steps often overshoot.
+pub fn plate_in_transition(edit rng: Rng) -> Case {
+  fluid = samples.water()
+  (row, length) = (fluid.rows[rng.below(4)], between(edit rng, 0.3, 3.0))
+  problem = samples.plate_under_flux(
+    length,
+    speed: between(edit rng, 2e5, 5e5) * row.viscosity / row.density / length,
+    from: row.temperature,
+    flux: between(edit rng, 2e4, 1e5) / length,
+  )
+
+  Case { fluid, entries: examples(), problem }
+}
+
 // Each power of ten between the two is as likely as another.
 fn between(edit rng: Rng, low: F64, high: F64) -> F64 { low * (high / low).pow(rng.float()) }
 

@@ -224,3 +224,20 @@ test "naming a drawn answer's correlation gets an answer, and its alternatives a
     }
   }
 }
+
+test "drawn plates that whole steps don't settle get the answers that half steps reach" {
+  var rng = random.new(1), seen = Set<Text>()
+  for _ in 0..500 {
+    case = drawn.plate_in_transition(edit rng)
+    calculation = solve_and_mark(case)
+    _ = solve_and_mark(Case { ..case, named: "plate-mixed" })
+    seen.add(match calculation.outcome {
+      :solved(_) if calculation.second_working => "the second settled"
+      :solved(_) => "the first settled"
+      :not_settled => "neither settled"
+      else => continue
+    })
+  }
+
+  expect seen.size == 3
+}

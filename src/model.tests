@@ -282,8 +282,8 @@ pub fn Case.shown(self) -> Working {
 
   unnamed = if @named is none { first } else { Case { ..self, named: none }.shown() }
   is_offered = unnamed.ending is :solved and @tried(unnamed.last)?.miss == 0.0
-  if not is_offered { return first }
-  second = @work(unnamed.last, is_second: true)
+  if not is_offered and first.ending is not :not_settled { return first }
+  second = @work(if is_offered { unnamed.last } else { first.first }, is_second: true)
   if second.ending is :solved { second } else { first }
 }
 
