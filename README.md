@@ -88,7 +88,7 @@ Everything is JSON in SI units, and **temperatures are in kelvin**. An error is 
 | Status | Meaning |
 |-|-|
 | `solved` | It has the `correlation`, its `formula` and `uncertainty_percent`, the `result` (`nusselt`, `coefficient`, `heat_rate` into the fluid, and a pipe's `outlet_temperature`), the other valid correlations as `alternatives`, each with the `difference_percent` of its coefficient, and lists of `warnings` and `cautions`, which may be empty |
-| `not_settled` | The estimate, or the wall's, still moved by more than 0.0001 K in round 100, as when the flow flips between laminar and turbulent |
+| `not_settled` | The estimate, or the wall's, still moved by more than 0.0001 K in round 100, as when the flow flips between laminar and turbulent, and a second working gave no answer either |
 | `no_valid_correlation` | None was named, and none is valid at the final conditions |
 | `named_not_valid` | The named correlation isn't valid at the final conditions, and its entry in `rejected` says why. Others may be valid. If more than the bounds of its ranges rule it out, the last round has no `trial` |
 | `outside_table` | Properties were needed at a `temperature` beyond the table's `lowest` or `highest` |
@@ -96,6 +96,7 @@ Everything is JSON in SI units, and **temperatures are in kelvin**. An error is 
 
 **A second working** is tried for some problems whose first gets no answer:
 - If the problem names a correlation, and with no name it's `solved` with that one as its answer or an alternative, the second working starts from the estimates of the unnamed reply's last round.
+- Any other problem that's `not_settled`, named or not, gets one from its usual first estimates.
 
 In a second working, each estimate, the wall's too, moves only halfway to where a first working's next round would put it. It chooses correlations and comes to rest in the same way, going by the whole step, within 100 rounds. If it's `solved`, it's the reply, with only its own rounds. Otherwise the reply is the first working's.
 

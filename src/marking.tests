@@ -239,5 +239,5 @@ test "drawn plates that whole steps don't settle get the answers that half steps
     })
   }
 
-  expect seen.size == 3
+  expect seen.keys().sorted() == ["the first settled", "the second settled"]
 }

@@ -307,15 +307,35 @@ pub fn solve(fluid: Fluid, library: Library, problem: Problem, named: Text? = no
   }
 
   first = work(fluid, library, problem, named)
-  if first.outcome is :solved(_) { return first }
-  restart = restart_for_name(fluid, library, problem, named else return first) else return first
-  second = work(fluid, library, problem, named, restart)
+  if first.outcome is not :solved(_)
+      and named is some(name)
+      and restart_for_name(fluid, library, problem, name) is some(restart) {
+    return second_if_solved(first, work(fluid, library, problem, named, restart))
+  }
+
+  retry_if_unsettled(fluid, library, problem, named, first)
+}
+
+fn retry_if_unsettled(
+  fluid: Fluid,
+  library: Library,
+  problem: Problem,
+  named: Text?,
+  take first: Calculation,
+) -> Calculation {
+  if first.outcome is not :not_settled { return first }
+  second = work(fluid, library, problem, named, restart: first.rounds[0])
+  second_if_solved(first, second)
+}
+
+fn second_if_solved(take first: Calculation, take second: Calculation) -> Calculation {
   if second.outcome is :solved(_) { second } else { first }
 }
 
 // The last round of the reply with no name, if this correlation is its answer or an alternative.
 fn restart_for_name(fluid: Fluid, library: Library, problem: Problem, name: Text) -> Round? {
-  unnamed = work(fluid, library, problem, named: none)
+  first = work(fluid, library, problem, named: none)
+  unnamed = retry_if_unsettled(fluid, library, problem, none, first)
   :solved(answer) = unnamed.outcome else return none
   is_offered =
     answer.correlation == name or answer.alternatives.any(other => other.correlation == name)

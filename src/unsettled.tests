@@ -1,4 +1,6 @@
 // Problems whose first working doesn't settle. The expected numbers are the owner's.
+import json
+import ./correlation { Correlation }
 import ./flow { Problem }
 import ./samples
 import ./solver { Calculation }
@@ -33,6 +35,22 @@ test "the correlation that a second working picks can be named too" {
   named = solve_water(flipping_plate(), "plate-mixed")
   expect named.outcome == solve_water(flipping_plate()).outcome
   expect named.second_working and temperatures(named) == ["315.59"]
+}
+
+test "a named correlation that the unnamed reply doesn't offer is retried from the first estimates" {
+  var library = samples.library(["plate-mixed"])
+  library["steady"] = json.decode_strict<Correlation>(
+    `{"shape":"plate","wall":"flux","nusselt":"9000","ranges":[{"group":"Re","min":1}],"uncertainty_percent":1}`
+  )
+
+  problem = samples.plate_under_flux(length: 0.7, speed: 0.6, from: 280.0, flux: 4e4)
+  unnamed = solver.solve(samples.water(), library, problem)
+  expect unnamed.outcome is :solved(_) and unnamed.rejected[0].correlation == "plate-mixed"
+
+  named = solver.solve(samples.water(), library, problem, "plate-mixed")
+  expect named.outcome is :solved(answer) and answer.correlation == "plate-mixed"
+  expect named.second_working and temperatures(named)[0] == "280.00"
+  expect named.rounds[0].wall_estimate == 280.0
 }
 
 test "if neither working settles, the first is shown" {
