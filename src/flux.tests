@@ -99,6 +99,16 @@ test "a flux may take the wall beyond the table, but not the mean" {
   expect hotter.outcome is :outside_table(outside) and rounded(outside.temperature) == "371.41"
 }
 
+test "a pipe's mean that's beyond the table is blamed on the flux, and not on the correlations" {
+  problem = samples.pipe_under_flux(speed: 0.04, inlet: 300.0, flux: 5e4)
+  names: List<Text?> = [none, "gnielinski", "pipe-laminar-flux"]
+  calculation = solver.solve(samples.water(), samples.library(), problem, each(names))
+  expect calculation.rounds is [_, _, last] and last.trial?.is_valid == false
+  expect calculation.outcome is :outside_table(outside)
+    and rounded(outside.temperature) == "389.26"
+    and (outside.lowest, outside.highest) == (280.0, 370.0)
+}
+
 test "a laminar pipe gets the formula for a flux" {
   calculation = water_in_pipe(speed: 0.05, inlet: 300.0, flux: 5e3)
   answer = answer_of(calculation)
