@@ -323,6 +323,8 @@ fn Case.is_outside(self, mean: F64) -> Bool {
 }
 
 fn Case.ending_at_rest(self, tried: Candidate, heat: Heat) -> Ending {
+  is_pipe_under_flux = heat.outlet is not none and heat.wall is not none
+  if is_pipe_under_flux and @is_outside(heat.next_temperature) { return :outside_table }
   if tried.miss > 0.0 { return :not_valid }
   if @is_outside(heat.next_temperature) { return :outside_table }
   if heat.is_possible() { :solved } else { :impossible }

@@ -219,11 +219,12 @@ spec fn follows_from(
   }
 
   trial = last.trial else return says_invalid
-  if not trial.is_valid { return says_invalid }
-  if not covers(fluid, trial.next_temperature) {
+  is_set_by_flux = flow.problem.geometry is :pipe(_) and flow.problem.heat_flux is not none
+  if not covers(fluid, trial.next_temperature) and (trial.is_valid or is_set_by_flux) {
     return reports_outside(fluid, trial.next_temperature, outcome)
   }
 
+  if not trial.is_valid { return says_invalid }
   far_wall = flow.transfer(last.properties, trial.nusselt).far_wall()
   if is_possible(far_wall) { return outcome is :solved(_) }
   outcome is :impossible(impossible) and identical(far_wall, some(impossible.temperature))
@@ -497,6 +498,14 @@ fn work(
   // A student who's told that theirs isn't valid named one, and can see why in the rejections.
   claim if result.outcome is :named_not_valid {
     named is some(name) and any rejection in result.rejected { rejection.correlation == name }
+  }
+
+  // No correlation is blamed when the last round shows that a pipe's flux is too large for the
+  // table.
+  claim if problem.geometry is :pipe(_)
+      and problem.heat_flux is not none
+      and result.outcome is :no_valid_correlation | :named_not_valid {
+    if result.rounds.last()?.trial is some(trial) { covers(fluid, trial.next_temperature) }
   }
 
   claim if result.outcome is :outside_table(outside) { not covers(fluid, outside.temperature) }
