@@ -1,5 +1,8 @@
 # Notes
 
+## Open questions about the spec
+- Should too large a flux give a pipe `outside_table` even if its working stops at a round with no trial? README.md's pipe at 0.04 m/s with a flux of 50000 gets `outside_table`, but naming gnielinski or sieder-tate gets `named_not_valid`. Those workings never come to rest, so rule 16 doesn't cover them.
+
 ## Rules that must always hold
 1. The formula behind my answer is valid at the final conditions, and so is every formula that it's compared with.
 2. No property is taken from beyond the ends of the fluid's table.
@@ -16,6 +19,7 @@
 13. If the service picks a correlation for my problem, naming it gets me an answer.
 14. If my first working solves my problem, I get its correlation, numbers and working.
 15. A second working's answer is as valid, as settled and as much within the table as any other.
+16. If my pipe's working comes to rest with its flux putting the mean beyond the table, I'm told so, and no correlation is blamed.
 
 ## Other rules
 - The wall has one temperature all over, or one heat flux. A `wall_temperature` or `heat_flux` that's null counts as left out.

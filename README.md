@@ -91,7 +91,7 @@ Everything is JSON in SI units, and **temperatures are in kelvin**. An error is 
 | `not_settled` | The estimate, or the wall's, still moved by more than 0.0001 K in round 100, as when the flow flips between laminar and turbulent, and a second working gave no answer either |
 | `no_valid_correlation` | None was named, and none is valid at the final conditions |
 | `named_not_valid` | The named correlation isn't valid at the final conditions, and its entry in `rejected` says why. Others may be valid. If more than the bounds of its ranges rule it out, the last round has no `trial` |
-| `outside_table` | Properties were needed at a `temperature` beyond the table's `lowest` or `highest` |
+| `outside_table` | Properties were needed at a `temperature` beyond the table's `lowest` or `highest`. A flux gives a pipe the same mean whatever the correlation, so if that pipe's working comes to rest with the mean beyond the table, it gets this status even if its last trial isn't valid |
 | `impossible` | The flux would need a far wall outside 1 to 100,000 K. It has that `temperature` and an `explanation` |
 
 **A second working** is tried for some problems whose first gets no answer:

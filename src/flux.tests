@@ -101,12 +101,20 @@ test "a flux may take the wall beyond the table, but not the mean" {
 
 test "a pipe's mean that's beyond the table is blamed on the flux, and not on the correlations" {
   problem = samples.pipe_under_flux(speed: 0.04, inlet: 300.0, flux: 5e4)
-  names: List<Text?> = [none, "gnielinski", "pipe-laminar-flux"]
+  names: List<Text?> = [none, "dittus-boelter-heating", "pipe-laminar-flux"]
   calculation = solver.solve(samples.water(), samples.library(), problem, each(names))
   expect calculation.rounds is [_, _, last] and last.trial?.is_valid == false
   expect calculation.outcome is :outside_table(outside)
     and rounded(outside.temperature) == "389.26"
     and (outside.lowest, outside.highest) == (280.0, 370.0)
+}
+
+// Gnielinski's formula is negative at the inlet, and Sieder-Tate's wall leaves the table.
+test "a working that stops at a round with no trial hasn't come to rest, whatever its flux" {
+  problem = samples.pipe_under_flux(speed: 0.04, inlet: 300.0, flux: 5e4)
+  calculation =
+    solver.solve(samples.water(), samples.library(), problem, each("gnielinski", "sieder-tate"))
+  expect calculation.outcome is :named_not_valid and calculation.rounds.last()?.trial is none
 }
 
 test "a laminar pipe gets the formula for a flux" {

@@ -566,7 +566,7 @@ fn work(
     prove if next == estimate { (next - estimate).abs() <= tolerance }
     if is_at_rest {
       if not trial.is_valid {
-        return conclude(not_valid(named), library, rounds, is_second)
+        return conclude(invalid_at_rest(fluid, problem, named, trial), library, rounds, is_second)
       }
 
       spec transfer = flow.transfer(properties, trial.nusselt)
@@ -644,6 +644,18 @@ fn try_fit(fluid: Fluid, flow: Flow, properties: Properties, fit: Fit, is_valid:
 // Others may be valid where a named correlation isn't, so that has an outcome of its own.
 fn not_valid(named: Text?) -> Outcome {
   if named is none { :no_valid_correlation } else { :named_not_valid }
+}
+
+// The outcome once an invalid trial's estimate has stopped moving. A flux gives a pipe the same
+// mean whatever the correlation, so there the estimate still counts.
+fn invalid_at_rest(fluid: Fluid, problem: Problem, named: Text?, trial: Trial) -> Outcome {
+  if problem.geometry is :pipe(_)
+      and problem.heat_flux is not none
+      and fluid.properties_at(trial.next_temperature) is none {
+    return outside_table(fluid, trial.next_temperature)
+  }
+
+  not_valid(named)
 }
 
 // The outcome once a valid trial's estimate has stopped moving, which it may have done at the
