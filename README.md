@@ -115,10 +115,12 @@ In a second working, each estimate, the wall's too, moves only halfway to where 
 The working:
 - **The table.** Properties are read only within the table, on the straight line between two neighboring rows, apart from rounding. That includes the density and the wall's viscosity in the groups.
 - **The conditions.** Each round's shape, kind of wall, direction and groups are those of the student's problem, at that round's properties and wall estimate.
-- **The first round.** It's at a pipe's inlet or a plate's film temperature. Under a flux, a plate starts instead as near to the fluid's temperature as the table goes. For either shape, the first wall estimate is the fluid's temperature.
-- **Later rounds.** Each starts from the estimate that the one before gave, or from the table's edge if that was beyond it. A wall estimate is carried over unchanged.
+- **The first round.** In a first working, it's at a pipe's inlet or a plate's film temperature. Under a flux, a plate starts instead as near to the fluid's temperature as the table goes. For either shape, the first wall estimate is the fluid's temperature.
+- **Later rounds.** Each starts from the estimate that the one before gave, or from the table's edge if that was beyond it. A wall estimate is carried over unchanged. In a second working, both go just halfway there.
+- **A second working** is shown only if it's `solved` and the first isn't. All the rest of this list holds of either working.
 - **With no name,** a round tries the least uncertain valid correlation, and on a tie the first by name. If none is valid, it tries one that only misses the bounds of its ranges, and marks it invalid. It tries nothing only if there's no such one.
 - **With a name,** no other correlation gives the answer or a trial. Each round tries the named one and marks whether it's valid there, unless more than the bounds of its ranges rule it out.
+- **Naming the service's own choice** gets an answer, whichever working chose it.
 - **A trial.** Its Nusselt number is its correlation's, and its coefficient is Nu·k over the pipe's diameter or the plate's length.
 - **The kind of wall.** A correlation for the other kind never gives the answer, an alternative or a trial.
 - **The rejections.** They're exactly the correlations that are invalid at the final conditions. Each really fails the condition that's listed and explained. If there are no rounds, none is listed.
@@ -136,7 +138,7 @@ When there's no answer:
 - `not_settled` comes only after 100 rounds, none of which came to rest.
 - `no_valid_correlation` comes only when none is valid in the last round.
 - `named_not_valid` comes only when the named one is invalid in the last round. That can be the first, since a round with no trial ends the working.
-- `outside_table` comes only when the first estimate, or the one that the last round gave, is beyond the table.
+- `outside_table` comes only when the first estimate, or the one that the last round gave, is beyond the table. A pipe under a flux always gets it if it comes to rest with such an estimate.
 
 **No answer doesn't prove that the problem has none.** The working follows one path, and a correlation may be valid and settle at a temperature that it never reached. **So a problem may still get no answer where naming a correlation would give one.** The pipe above, at 0.09 m/s with its wall at 360 K, gets `no_valid_correlation`, but naming `gnielinski` solves it.
 
@@ -146,6 +148,7 @@ When there's no answer:
 
 **Only tested,** where those proofs stop:
 - **The heat balance:** how large the heat rate is at a given wall temperature, and how far a pipe's outlet gets from its inlet. The proofs say which properties and Nusselt number go into it, and not that it's the right physics. Every round and result of drawn problems is compared with a separate textbook model (src/marking.tests). They're pipes and plates of many sizes, with both kinds of wall, in water, air and made-up fluids, with made-up correlations among the examples, and with and without a named one.
+- **When a second working is tried, and where it starts.** The model works each drawn problem through to its end, and has to agree on the status, on which working is shown and on its first estimates. Naming an alternative usually gets an answer, but needn't.
 - **The cautions.** Every drawn answer's are compared with that model's. Air over a plate is also checked to get one wherever the textbook has friction reverse the heat, or natural convection carry more than the answer (src/cautions.tests).
 - **Formulas.** The proofs take a formula's value, and the groups that it uses, as given. Parsing and evaluating are tested on fixed and drawn formulas. That a symbol such as `Pe`, in a formula or a range, reads the group of that name is only tested too.
 - **Rounding:** that a part in 1e12 is enough for a problem that's exactly at the end of a range or a table on paper (src/ends.tests).

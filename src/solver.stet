@@ -171,12 +171,14 @@ spec fn next_start(fluid: Fluid, trial: Trial) -> F64 {
 // Whether these are the estimates that the round gave, or in a second working, are halfway to
 // those.
 spec fn leads_to(fluid: Fluid, round: Round, is_second: Bool, estimate: F64, wall: F64?) -> Bool {
+  opaque
   trial = round.trial else return false
   if not is_second {
-    return estimate == next_start(fluid, trial) and identical(wall, trial.next_wall_temperature)
+    return identical(estimate, next_start(fluid, trial))
+      and identical(wall, trial.next_wall_temperature)
   }
 
-  estimate == (round.properties.temperature + next_start(fluid, trial)) / 2.0
+  identical(estimate, (round.properties.temperature + next_start(fluid, trial)) / 2.0)
     and if round.wall_estimate is some(from) {
       trial.next_wall_temperature is some(to) and identical(wall, some((from + to) / 2.0))
     }
@@ -228,6 +230,33 @@ spec fn follows_from(
   far_wall = flow.transfer(last.properties, trial.nusselt).far_wall()
   if is_possible(far_wall) { return outcome is :solved(_) }
   outcome is :impossible(impossible) and identical(far_wall, some(impossible.temperature))
+}
+
+// Whether the round is right for this problem, and comes to rest with an answer by this
+// correlation.
+spec fn gives_answer(
+  fluid: Fluid,
+  library: Library,
+  problem: Problem,
+  name: Text,
+  round: Round,
+) -> Bool {
+  opaque
+  Flow.of(fluid, problem) is some(flow)
+    and round.trial is some(trial)
+    and is_read_from(fluid, round.properties)
+    and identical(round.conditions, flow.conditions(fluid, round.properties, round.wall_estimate))
+    and validly_gives(library, round.conditions, name, trial.nusselt)
+    and is_worked_out(fluid, flow, round)
+    and is_final(fluid, flow, round)
+}
+
+spec fn is_final(fluid: Fluid, flow: Flow, round: Round) -> Bool {
+  round.trial is some(trial)
+    and trial.is_valid
+    and not is_moving(fluid, round)
+    and covers(fluid, trial.next_temperature)
+    and is_possible(flow.transfer(round.properties, trial.nusselt).far_wall())
 }
 
 spec fn is_possible(temperature: F64?) -> Bool {
@@ -307,6 +336,15 @@ pub fn solve(fluid: Fluid, library: Library, problem: Problem, named: Text? = no
     result.outcome is :solved(_) and usual.outcome is not :solved(_)
   }
 
+  // Whichever working gave it, an answer is valid, settled and read from within the table.
+  claim if result.outcome is :solved(answer) {
+    result.rounds.last() is some(last)
+      and validly_gives(library, last.conditions, answer.correlation, answer.result.nusselt)
+      and Flow.of(fluid, problem) is some(flow)
+      and has_settled(fluid, flow, last, answer)
+      and is_within_rows(fluid, last.properties)
+  }
+
   first = work(fluid, library, problem, named)
   if first.outcome is not :solved(_)
       and named is some(name)
@@ -317,6 +355,15 @@ pub fn solve(fluid: Fluid, library: Library, problem: Problem, named: Text? = no
   retry_if_unsettled(fluid, library, problem, named, first)
 }
 
+// If the service picks a correlation for my problem, naming it gets me an answer.
+pub proof fn its_choice_can_be_named(fluid: Fluid, library: Library, problem: Problem) {
+  claim if solve(fluid, library, problem) returns unnamed and unnamed.outcome is :solved(answer) {
+    if solve(fluid, library, problem, answer.correlation) returns named {
+      named.outcome is :solved(_)
+    }
+  }
+}
+
 fn retry_if_unsettled(
   fluid: Fluid,
   library: Library,
@@ -324,6 +371,8 @@ fn retry_if_unsettled(
   named: Text?,
   take first: Calculation,
 ) -> Calculation {
+  proved require every round in first.rounds { can_restart_from(fluid, problem, round) }
+
   if first.outcome is not :not_settled { return first }
   second = work(fluid, library, problem, named, restart: first.rounds[0])
   second_if_solved(first, second)
@@ -521,6 +570,18 @@ fn work(
       and result.rejected.is_empty()
   }
 
+  // Naming an answer's correlation, and restarting from its last round, gives an answer again.
+  claim every round in result.rounds { can_restart_from(fluid, problem, round) }
+  claim if result.outcome is :solved(answer) {
+    result.rounds.last() is some(last)
+      and gives_answer(fluid, library, problem, answer.correlation, last)
+  }
+
+  spec restarts_at_answer = named is some(name)
+    and restart is some(round)
+    and gives_answer(fluid, library, problem, name, round)
+  claim if restarts_at_answer { result.outcome is :solved(_) }
+
   is_second = restart is not none
   flow = Flow.of(fluid, problem) else {
     outcome = outside_table(fluid, problem.first_estimate(fluid))
@@ -541,6 +602,7 @@ fn work(
     invariant every round in rounds { is_read_from(fluid, round.properties) }
     invariant (wall_estimate is none) == (problem.heat_flux is none)
     invariant if problem.geometry is :plate(_) and problem.heat_flux is none { rounds.is_empty() }
+    invariant if restarts_at_answer { rounds.is_empty() }
 
     invariant match rounds.last() {
       some(last) => leads_to(fluid, last, is_second, estimate, wall_estimate)
@@ -551,6 +613,10 @@ fn work(
 
     properties = fluid.properties_at(estimate) else panic("every estimate is within the table")
     round = work_round(fluid, library, named, flow, properties, wall_estimate)
+    prove if restarts_at_answer { is_final(fluid, flow, round) } by {
+      repeats_answer(fluid, library, problem, flow, named, restart, round)
+    }
+
     rounds.push(round)
 
     trial = round.trial else return conclude(not_valid(named), library, rounds, is_second)
@@ -582,22 +648,54 @@ fn work(
     }
 
     if rounds.size == max_rounds { return conclude(:not_settled, library, rounds, is_second) }
-    estimate = step(estimate, next, is_second)
-    if wall_estimate is some(from) {
-      wall_estimate = trial.next_wall_temperature.map(to => step(from, to, is_second))
-    }
+    (estimate, wall_estimate) = step(fluid, round, trial, is_second)
   }
 }
 
-fn step(from: F64, to: F64, is_second: Bool) -> F64 {
-  if is_second { (from + to) / 2.0 } else { to }
+// The same estimates and the same correlation give the same round.
+proof fn repeats_answer(
+  fluid: Fluid,
+  library: Library,
+  problem: Problem,
+  flow: Flow,
+  named: Text?,
+  restart: Round?,
+  again: Round,
+) {
+  require identical(Flow.of(fluid, problem), some(flow))
+  require named is some(name)
+    and restart is some(round)
+    and gives_answer(fluid, library, problem, name, round)
+    and identical(fluid.properties_at(round.properties.temperature), some(again.properties))
+    and identical(again.wall_estimate, round.wall_estimate)
+  require identical(again.conditions, flow.conditions(fluid, again.properties, again.wall_estimate))
+  require tries_the_right_one(library, named, again), is_worked_out(fluid, flow, again)
+
+  claim is_final(fluid, flow, again)
+
+  if restart is some(round) {
+    prove identical(again.properties, round.properties)
+    prove identical(again.conditions, round.conditions)
+    prove identical(again.trial?.nusselt, round.trial?.nusselt)
+    prove identical(again.trial?.next_temperature, round.trial?.next_temperature)
+    prove identical(again.trial?.next_wall_temperature, round.trial?.next_wall_temperature)
+  }
 }
 
-// If the service picks a correlation for my problem, naming it gets me an answer.
-pub proof fn its_choice_can_be_named(fluid: Fluid, library: Library, problem: Problem) {
-  claim if solve(fluid, library, problem).outcome is :solved(answer) {
-    solve(fluid, library, problem, answer.correlation).outcome is :solved(_)
-  }
+// The next round's estimates, of the mean and of the wall.
+fn step(fluid: Fluid, round: Round, trial: Trial, is_second: Bool) -> (F64, F64?) {
+  proved require identical(round.trial, some(trial))
+  proved require (round.wall_estimate is none) == (trial.next_wall_temperature is none)
+
+  claim leads_to(fluid, round, is_second, result.0, result.1)
+  claim (result.1 is none) == (trial.next_wall_temperature is none)
+
+  (next, next_wall) = (fluid.nearest(trial.next_temperature), trial.next_wall_temperature)
+  if not is_second { return (next, next_wall) }
+
+  halfway = (round.properties.temperature + next) / 2.0
+  from = round.wall_estimate else return (halfway, next_wall)
+  (halfway, next_wall.map(to => (from + to) / 2.0))
 }
 
 // A wall whose temperature is given has nothing to settle.
