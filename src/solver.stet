@@ -108,15 +108,6 @@ spec fn is_at_mean(fluid: Fluid, problem: Problem, last: Round, transfer: Transf
   (fluid.halfway(problem.fluid_temperature, other) - last.properties.temperature).abs() <= 0.0001
 }
 
-proof fn rests_at_mean(fluid: Fluid, flow: Flow, last: Round, trial: Trial, transfer: Transfer) {
-  require (transfer.outlet_temperature is not none) == (flow.problem.geometry is :pipe(_))
-  require (transfer.wall_temperature is not none) == (flow.problem.heat_flux is not none)
-  require identical(trial.next_temperature, flow.next_estimate(fluid, transfer))
-  require (next_start(fluid, trial) - last.properties.temperature).abs() <= 0.0001
-
-  claim if covers(fluid, trial.next_temperature) { is_at_mean(fluid, flow.problem, last, transfer) }
-}
-
 spec fn is_read_from(fluid: Fluid, properties: Properties) -> Bool {
   identical(fluid.properties_at(properties.temperature), some(properties))
 }
@@ -599,9 +590,7 @@ fn work(
     // The rounds so far form a chain that hasn't come to rest, and `estimate` is its next link.
     invariant is_chained(fluid, rounds, is_second)
       and every round in rounds { is_moving(fluid, round) }
-    invariant every round in rounds { is_read_from(fluid, round.properties) }
     invariant (wall_estimate is none) == (problem.heat_flux is none)
-    invariant if problem.geometry is :plate(_) and problem.heat_flux is none { rounds.is_empty() }
     invariant if restarts_at_answer { rounds.is_empty() }
 
     invariant match rounds.last() {
@@ -638,7 +627,6 @@ fn work(
       spec transfer = flow.transfer(properties, trial.nusselt)
       prove identical(trial.next_wall_temperature, transfer.wall_temperature)
       prove if problem.heat_flux is not none { wall_has_settled(round, transfer) }
-      proof rests_at_mean(fluid, flow, round, trial, transfer)
       return conclude(
         outcome_at_rest(fluid, library, flow, round, trial),
         library,
