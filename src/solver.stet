@@ -242,6 +242,17 @@ spec fn gives_answer(
     and is_final(fluid, flow, round)
 }
 
+spec fn ends_at_its_answer(
+  fluid: Fluid,
+  library: Library,
+  problem: Problem,
+  calculation: Calculation,
+) -> Bool {
+  :solved(answer) = calculation.outcome else return true
+  calculation.rounds.last() is some(last)
+    and gives_answer(fluid, library, problem, answer.correlation, last)
+}
+
 spec fn is_final(fluid: Fluid, flow: Flow, round: Round) -> Bool {
   round.trial is some(trial)
     and trial.is_valid
@@ -318,6 +329,7 @@ pub fn solve(fluid: Fluid, library: Library, problem: Problem, named: Text? = no
   claim if result.second_working {
     any restart: Round {
       can_restart_from(fluid, problem, restart)
+        and work(fluid, library, problem, named, restart) returns _
         and identical(result, work(fluid, library, problem, named, restart))
     }
   }
@@ -363,6 +375,9 @@ fn retry_if_unsettled(
   take first: Calculation,
 ) -> Calculation {
   proved require every round in first.rounds { can_restart_from(fluid, problem, round) }
+  proved require ends_at_its_answer(fluid, library, problem, first)
+
+  claim ends_at_its_answer(fluid, library, problem, result)
 
   if first.outcome is not :not_settled { return first }
   second = work(fluid, library, problem, named, restart: first.rounds[0])
@@ -563,10 +578,7 @@ fn work(
 
   // Naming an answer's correlation, and restarting from its last round, gives an answer again.
   claim every round in result.rounds { can_restart_from(fluid, problem, round) }
-  claim if result.outcome is :solved(answer) {
-    result.rounds.last() is some(last)
-      and gives_answer(fluid, library, problem, answer.correlation, last)
-  }
+  claim ends_at_its_answer(fluid, library, problem, result)
 
   spec restarts_at_answer = named is some(name)
     and restart is some(round)
