@@ -16,7 +16,7 @@ data Outcome is Json {
   alternatives: List<json.RawJson> = [],
 }
 
-data Calculation is Json { outcome: Outcome, rounds: List<json.RawJson> }
+data Calculation is Json { outcome: Outcome, rounds: List<json.RawJson>, second_working: Bool }
 
 // Starts the server, and waits until it says that it's ready.
 fn start() -> exec.Child {
@@ -87,7 +87,9 @@ fn expect_solved(calculation: Calculation, by: Str) {
   if outcome.correlation != by { panic("the wrong correlation solved it") }
 }
 
+// This is the most work that a request can take: two workings of 100 rounds, or with a name, four.
 fn expect_unsettled(calculation: Calculation) {
+  if calculation.second_working { panic("it shows a second working that has no answer") }
   if calculation.outcome.status != "not_settled" or calculation.rounds.size != 100 {
     panic("it didn't take every round")
   }
