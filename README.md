@@ -117,30 +117,30 @@ The working:
 - **The conditions.** Each round's shape, kind of wall, direction and groups are those of the student's problem, at that round's properties and wall estimate.
 - **The first round.** In a first working, it's at a pipe's inlet or a plate's film temperature. Under a flux, a plate starts instead as near to the fluid's temperature as the table goes. For either shape, the first wall estimate is the fluid's temperature.
 - **Later rounds.** Each starts from the estimate that the one before gave, or from the table's edge if that was beyond it. A wall estimate is carried over unchanged. In a second working, both go just halfway there.
-- **A second working** is shown only if it's `solved` and the first isn't. All the rest of this list holds of either working.
+- **A second working** is shown only if it's `solved` and the first isn't. Everything else that's proved here holds of either working.
 - **With no name,** a round tries the least uncertain valid correlation, and on a tie the first by name. If none is valid, it tries one that only misses the bounds of its ranges, and marks it invalid. It tries nothing only if there's no such one.
 - **With a name,** no other correlation gives the answer or a trial. Each round tries the named one and marks whether it's valid there, unless more than the bounds of its ranges rule it out.
-- **Naming the service's own choice** gets an answer, whichever working chose it.
 - **A trial.** Its Nusselt number is its correlation's, and its coefficient is Nu·k over the pipe's diameter or the plate's length.
 - **The kind of wall.** A correlation for the other kind never gives the answer, an alternative or a trial.
 - **The rejections.** They're exactly the correlations that are invalid at the final conditions. Each really fails the condition that's listed and explained. If there are no rounds, none is listed.
 
 The answer:
 - **Its correlation** is valid at the final conditions: its shape, wall, direction and every range hold. The answer is the last round's trial, and shows that correlation's own formula and uncertainty.
+- **Naming the service's own choice** gets an answer, whichever working chose it.
 - **It has settled.** Its properties are read within 0.0001 K of the mean of a pipe's inlet and outlet, or of a plate's fluid and wall. Under a flux, its `wall_temperature` is within 0.0001 K of the last wall estimate.
 - **Heat never runs from cold to hot,** and the coefficient and the heat rate are finite. If the wall's temperature is given, a pipe's outlet is between its inlet and its wall, to within 1e-9 K. For such a pipe, all that rests on a check on every call that the fraction 1 − e^(−NTU) is from 0 to 1.
 - **Under a flux,** the heat rate is the flux times the area, and the wall temperatures are as described above, to within 1e-9 K. Neither the answer nor an alternative has a temperature outside 1 to 100,000 K.
 - **The alternatives** are all of the other valid correlations, and no others. Each is worked out at the answer's properties, and its difference is a percentage of the answer's Nusselt number. Under a flux, it lacks its wall temperatures exactly when its far wall is outside 1 to 100,000 K.
 - **The warnings.** There's one for each of the fluid, the outlet and the wall that's beyond the table's end, in that order. If the wall has none, a plate's peak that's beyond it has a last one. There are no others. Each gives that temperature and the table's ends.
 
-When there's no answer:
+When there's no answer, the working is the first:
 - **One that the working reached is never withheld.** If the last trial is valid, its next estimate is in the table and no estimate moved by more than 0.0001 K, the outcome is `solved`. The one exception is a far wall outside 1 to 100,000 K, which is `impossible`.
 - `not_settled` comes only after 100 rounds, none of which came to rest.
 - `no_valid_correlation` comes only when none is valid in the last round.
 - `named_not_valid` comes only when the named one is invalid in the last round. That can be the first, since a round with no trial ends the working.
 - `outside_table` comes only when the first estimate, or the one that the last round gave, is beyond the table. A pipe under a flux always gets it if it comes to rest with such an estimate.
 
-**No answer doesn't prove that the problem has none.** The working follows one path, and a correlation may be valid and settle at a temperature that it never reached. **So a problem may still get no answer where naming a correlation would give one.** The pipe above, at 0.09 m/s with its wall at 360 K, gets `no_valid_correlation`, but naming `gnielinski` solves it.
+**No answer doesn't prove that the problem has none.** A working follows one path, and a correlation may be valid and settle at a temperature that it never reached. So even with second workings, a problem may still get no answer where naming a correlation would give one. The pipe above, at 0.09 m/s with its wall at 360 K, gets `no_valid_correlation`, but naming `gnielinski` solves it.
 
 **Also proved,** taking the server library's word for who is signed in and what its tables do:
 - No route changes a fluid or a correlation for anyone but an instructor.
