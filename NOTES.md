@@ -1,8 +1,5 @@
 # Notes
 
-## Open questions about the spec
-- Should too large a flux give a pipe `outside_table` even if its working stops at a round with no trial? README.md's pipe at 0.04 m/s with a flux of 50000 gets `outside_table`, but naming gnielinski or sieder-tate gets `named_not_valid`. Those workings never come to rest, so rule 16 doesn't cover them.
-
 ## Rules that must always hold
 1. The formula behind my answer is valid at the final conditions, and so is every formula that it's compared with.
 2. No property is taken from beyond the ends of the fluid's table.
@@ -32,7 +29,7 @@
 - Properties are interpolated linearly. Only the estimate has to be in the table, and a pipe's inlet, whose density sets the mass flow. A wall outside the table rules out just the correlations that need `mu_over_mu_wall`. Under a flux, that goes by each round's `wall_estimate`.
 - A correlation's conditions are checked in the order shape, wall, direction, ranges, result.
 - In a round where no correlation is valid, the one whose ranges are missed by the least stands in, marked `is_valid: false`. It never gives an answer.
-- A named correlation that misses only the bounds of its ranges is still tried, marked `is_valid: false`, and gives the answer if it's valid once the estimate comes to rest. If anything else rules it out in a round, that round has no trial and is the last. Under a flux, that includes an early `wall_estimate` beyond the table, if it needs `mu_over_mu_wall`.
+- A named correlation that misses only the bounds of its ranges is still tried, marked `is_valid: false`, and gives the answer if it's valid once the estimate comes to rest. If anything else rules it out in a round, that round has no trial and is the last, and the outcome is `named_not_valid`, whatever the flux. Under a flux, that includes an early `wall_estimate` beyond the table, if it needs `mu_over_mu_wall`.
 - An estimate that overshoots the table is moved back to its edge. If it still points outside from there, there's no answer. A mean that's beyond the edge by no more than a part in 1e12 is on it.
 - An answer is kept even if its fluid, outlet or wall is beyond the table, with a warning for each. A table includes its ends. An outlet, a far wall or a peak within a part in 1e12 of an end is at that end, and given temperatures are taken exactly. An alternative's temperatures give no warning.
 - Alternatives are evaluated at the answer's final conditions.
