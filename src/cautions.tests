@@ -1,18 +1,17 @@
 import ./correlation { Range }
 import ./samples
 import ./solver { Answer, Calculation }
+import ./solving { answer_of, rounded, solve_air, solve_water }
 
-fn answer_to(fluid: Fluid, problem: Problem) -> Answer {
-  calculation = solver.solve(fluid, samples.library(), problem)
-  :solved(answer) = calculation.outcome else panic("there's no answer")
+fn answer_of_first_working(calculation: Calculation) -> Answer {
   expect not calculation.second_working
-  answer
+  answer_of(calculation)
 }
 
 fn effects(answer: Answer) -> List<Effect> { answer.cautions.map(caution => caution.effect) }
 
 fn air_over_plate(speed: F64, from: F64, wall: F64) -> Answer {
-  answer_to(samples.air(), samples.plate_problem(0.5, speed, from, wall))
+  answer_of_first_working(solve_air(samples.plate_problem(0.5, speed, from, wall)))
 }
 
 test "friction is cautioned of once it's over a tenth of the wall's difference" {
@@ -23,7 +22,7 @@ test "friction is cautioned of once it's over a tenth of the wall's difference" 
   ]
   for (speed, heat_rate, expected) in cases {
     answer = air_over_plate(speed, from: 300.0, wall: 350.0)
-    expect answer.result.heat_rate.to_fixed(2) == heat_rate and effects(answer) == expected
+    expect rounded(answer.result.heat_rate) == heat_rate and effects(answer) == expected
   }
 }
 
@@ -33,16 +32,16 @@ test "friction has to be over 1 K too" {
 }
 
 test "buoyancy is cautioned of in a slow flow over a plate" {
-  expect air_over_plate(0.05, from: 300.0, wall: 400.0).result.heat_rate.to_fixed(2) == "61.14"
+  expect rounded(air_over_plate(0.05, from: 300.0, wall: 400.0).result.heat_rate) == "61.14"
   expect effects(air_over_plate(each(0.05, 3.5), from: 300.0, wall: 400.0)) == [:buoyancy]
   expect effects(air_over_plate(3.6, from: 300.0, wall: 400.0)).is_empty()
 }
 
 test "in a pipe, buoyancy goes by the diameter, and under a flux by the answer's wall" {
   slow = samples.pipe_under_flux(speed: 0.03, inlet: 300.0, flux: 5e3)
-  expect effects(answer_to(samples.water(), slow)) == [:buoyancy]
+  expect effects(answer_of_first_working(solve_water(slow))) == [:buoyancy]
   fast = samples.pipe_problem(speed: 1.0, inlet: 300.0, wall: 350.0)
-  expect effects(answer_to(samples.water(), fast)).is_empty()
+  expect effects(answer_of_first_working(solve_water(fast))).is_empty()
 }
 
 test "a density beyond the table is read at its nearer end" {
@@ -55,8 +54,7 @@ test "friction comes before buoyancy" {
   problem = samples.plate_problem(length: 2_000.0, speed: 50.0, from: 300.0, wall: 310.0)
   var library = samples.library(["plate-mixed"])
   library["plate-mixed"].ranges = [Range { group: :reynolds, min: 5e5 }]
-  expect solver.solve(samples.air(), library, problem).outcome is :solved(answer)
-    and effects(answer) == [:friction, :buoyancy]
+  expect effects(answer_of(solve_air(problem, library: library))) == [:friction, :buoyancy]
 }
 
 // This goes by the textbook's formulas for what's left out, and not by the rules of thumb.
@@ -67,7 +65,7 @@ test "air over a plate is cautioned if friction reverses the heat, or buoyancy a
     for step in 0..=48 {
       speed = 0.01 * F64(10).pow(F64(step) / 10.0)
       problem = samples.plate_problem(length, speed, from, wall)
-      Calculation { outcome, rounds, .. } = solver.solve(samples.air(), samples.library(), problem)
+      Calculation { outcome, rounds, .. } = solve_air(problem)
       (film, prandtl) = (rounds[0].properties, rounds[0].conditions.groups.prandtl)
       expect (outcome is :solved(_)) == (rounds[0].conditions.groups.reynolds <= 1e8)
       :solved(answer) = outcome else continue

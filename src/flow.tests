@@ -26,8 +26,7 @@ test "a pipe keeps its inlet's mass flow, and warms toward the wall" {
 }
 
 test "a plate's properties are read at the film temperature" {
-  geometry = Geometry.plate(Plate { length: 0.5, width: 2.0 })
-  problem = Problem { geometry, speed: 10.0, fluid_temperature: 400.0, wall_temperature: 300.0 }
+  problem = samples.plate_problem(length: 0.5, speed: 10.0, from: 400.0, wall: 300.0, width: 2.0)
   air = samples.air()
   (flow, properties) = flow_and_properties(air, problem, problem.first_estimate(air))
   Conditions { shape, wall, direction, groups } = flow.conditions(air, properties, none)

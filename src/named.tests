@@ -1,29 +1,17 @@
 // Problems that name their correlation. The expected numbers are the owner's.
 import json
 import ./correlation { Correlation }
-import ./flow { Geometry, Pipe, Plate, Problem }
-import ./samples { pipe_problem }
+import ./samples { heated_pipe, pipe_problem, pipe_under_flux, plate_problem, plate_under_flux }
 import ./solver { Answer, Calculation }
-
-fn heated_pipe() -> Problem { pipe_problem(speed: 1.0, inlet: 300.0, wall: 350.0) }
-
-fn under_flux(flux: F64) -> Problem {
-  Problem { ..heated_pipe(), wall_temperature: none, heat_flux: flux }
-}
-
-fn solve_water(problem: Problem, named: Text?) -> Calculation {
-  solver.solve(samples.water(), samples.library(), problem, named)
-}
+import ./solving { answer_of, failure, rounded, solve_air, solve_water }
 
 // The answer, which has to be this correlation's, as does each of this many rounds.
 fn answer_by(calculation: Calculation, name: Str, rounds: Int) -> Answer {
-  :solved(answer) = calculation.outcome else panic("there's no answer")
+  answer = answer_of(calculation)
   expect answer.correlation == name and calculation.rounds.size == rounds
   expect calculation.rounds.all(round => round.trial?.correlation == name)
   answer
 }
-
-fn rounded(value: F64?) -> Text { value?.to_fixed(2) else "none" }
 
 fn differences(answer: Answer) -> List<Text> {
   answer.alternatives.map(other => "{other.correlation} {rounded(other.difference_percent)}")
@@ -43,13 +31,13 @@ test "the named correlation gives the working and the answer, and the rest are c
 
 test "naming the one that every round would have picked changes nothing" {
   calculation = solve_water(heated_pipe(), "gnielinski")
-  expect calculation == solve_water(heated_pipe(), none)
-  :solved(Answer { result, .. }) = calculation.outcome else panic("there's no answer")
+  expect calculation == solve_water(heated_pipe())
+  result = answer_of(calculation).result
   expect rounded(result.heat_rate) == "36050.73" and rounded(result.outlet_temperature) == "327.54"
 }
 
 test "under a flux, the wall's estimate follows the named correlation" {
-  calculation = solve_water(under_flux(1e5), "sieder-tate")
+  calculation = solve_water(pipe_under_flux(speed: 1.0, inlet: 300.0, flux: 1e5), "sieder-tate")
   answer = answer_by(calculation, "sieder-tate", rounds: 6)
   expect rounded(answer.result.heat_rate) == "18849.56"
   expect rounded(answer.result.outlet_temperature) == "314.40"
@@ -60,7 +48,8 @@ test "under a flux, the wall's estimate follows the named correlation" {
 }
 
 test "the warnings are of the named correlation's temperatures" {
-  calculation = solve_water(under_flux(3e5), "dittus-boelter-heating")
+  calculation =
+    solve_water(pipe_under_flux(speed: 1.0, inlet: 300.0, flux: 3e5), "dittus-boelter-heating")
   answer = answer_by(calculation, "dittus-boelter-heating", rounds: 4)
   expect rounded(answer.result.outlet_temperature) == "343.19"
   expect rounded(answer.result.wall_temperature) == "377.05"
@@ -70,9 +59,8 @@ test "the warnings are of the named correlation's temperatures" {
 }
 
 test "air is cooled by the named correlation" {
-  geometry = Geometry.pipe(Pipe { diameter: 0.02, length: 1.0 })
-  problem = Problem { geometry, speed: 20.0, fluid_temperature: 400.0, wall_temperature: 300.0 }
-  calculation = solver.solve(samples.air(), samples.library(), problem, "dittus-boelter-cooling")
+  problem = pipe_problem(speed: 20.0, inlet: 400.0, wall: 300.0, length: 1.0)
+  calculation = solve_air(problem, "dittus-boelter-cooling")
   answer = answer_by(calculation, "dittus-boelter-cooling", rounds: 4)
   expect rounded(answer.result.heat_rate) == "-318.15"
   expect rounded(answer.result.outlet_temperature) == "342.51"
@@ -85,30 +73,20 @@ test "a plate is solved by the named correlation in one round" {
     `{"shape":"plate","nusselt":"0.6 * Re^0.5","ranges":[{"group":"Re","max":500000}],"uncertainty_percent":20}`
   )
 
-  geometry = Geometry.plate(Plate { length: 0.5, width: 2.0 })
-  problem = Problem { geometry, speed: 5.0, fluid_temperature: 300.0, wall_temperature: 350.0 }
-  named = answer_by(
-    solver.solve(samples.air(), library, problem, "plate-rounded"),
-    "plate-rounded",
-    rounds: 1,
-  )
+  problem = plate_problem(length: 0.5, speed: 5.0, from: 300.0, wall: 350.0, width: 2.0)
+  named = answer_by(solve_air(problem, "plate-rounded", library), "plate-rounded", rounds: 1)
   expect rounded(named.result.heat_rate) == "625.72"
     and differences(named) == ["plate-laminar -1.59"]
 
-  picked = answer_by(solver.solve(samples.air(), library, problem), "plate-laminar", rounds: 1)
+  picked = answer_by(solve_air(problem, library: library), "plate-laminar", rounds: 1)
   expect rounded(picked.result.heat_rate) == "615.80"
-}
-
-// The condition that the named correlation failed, which has to have cost it the answer.
-fn failure(calculation: Calculation, name: Str) -> Text {
-  expect calculation.outcome is :named_not_valid
-  json.encode(calculation.rejected.first_where(found => found.correlation == name)?.failed)
 }
 
 test "a named correlation that's out of range at the end gives its working, but no answer" {
   // Hausen's is never in range, and at the lower speed it's in range only at first.
   (speed, starts_valid) = each((1.0, false), (0.09, true))
   calculation = solve_water(pipe_problem(speed, inlet: 300.0, wall: 360.0), "hausen")
+  expect calculation.outcome is :named_not_valid
   expect failure(calculation, "hausen").contains(`"range":{"group":"Re","max":2300}`)
   expect calculation.rounds.all(round => round.trial?.correlation == "hausen")
   expect calculation.rounds[0].trial?.is_valid == starts_valid
@@ -118,7 +96,7 @@ test "a named correlation that's out of range at the end gives its working, but 
 
 test "a named correlation that's out of range only at first gives the answer" {
   problem = pipe_problem(speed: 0.4, inlet: 300.0, wall: 350.0)
-  expect solve_water(problem, none).rounds[0].trial?.is_valid == true
+  expect solve_water(problem).rounds[0].trial?.is_valid == true
 
   calculation = solve_water(problem, "dittus-boelter-heating")
   expect calculation.rounds[0].trial?.correlation == "dittus-boelter-heating"
@@ -130,20 +108,22 @@ test "a named correlation that more than a range rules out isn't tried, and nor 
   for (problem, name, condition) in [
     (heated_pipe(), "plate-laminar", "shape"),
     (pipe_problem(0.05, 300.0, 350.0), "pipe-laminar-flux", "wall"),
-    (Problem { ..under_flux(5e3), speed: 0.05 }, "hausen", "wall"),
+    (pipe_under_flux(0.05, 300.0, 5e3), "hausen", "wall"),
     (heated_pipe(), "dittus-boelter-cooling", "direction"),
     (pipe_problem(1.0, 300.0, 300.0), "dittus-boelter-heating", "direction"),
     (pipe_problem(1.0, 300.0, 371.0), "sieder-tate", "known_value"),
   ] {
-    expect solve_water(problem, none).outcome is :solved(_)
+    expect solve_water(problem).outcome is :solved(_)
     calculation = solve_water(problem, name)
+    expect calculation.outcome is :named_not_valid
     expect failure(calculation, name).starts_with(`{"condition":` + json.quote(condition))
     expect calculation.rounds is [only] and only.trial is none
   }
 }
 
 test "the working stops once the wall's estimate leaves the table, if the named one needs it" {
-  calculation = solve_water(under_flux(3e5), "sieder-tate")
+  calculation = solve_water(pipe_under_flux(speed: 1.0, inlet: 300.0, flux: 3e5), "sieder-tate")
+  expect calculation.outcome is :named_not_valid
   expect failure(calculation, "sieder-tate").contains("known_value")
   [first, last] = calculation.rounds else panic("it takes two rounds")
   expect first.trial?.correlation == "sieder-tate"
@@ -152,16 +132,17 @@ test "the working stops once the wall's estimate leaves the table, if the named 
 
 // Its formula is negative at the fluid's own temperature.
 test "naming the service's own choice gets its answer, though the first round can't use it" {
-  problem = samples.plate_under_flux(length: 1.0, speed: 0.2, from: 310.0, flux: 6e4)
+  problem = plate_under_flux(length: 1.0, speed: 0.2, from: 310.0, flux: 6e4)
   calculation = solve_water(problem, "plate-mixed")
-  expect calculation.outcome == solve_water(problem, none).outcome and calculation.second_working
+  expect calculation.outcome == solve_water(problem).outcome and calculation.second_working
   result = answer_by(calculation, "plate-mixed", rounds: 1).result
   expect rounded(calculation.rounds[0].properties.temperature) == "361.24"
   expect rounded(result.nusselt) == "867.92" and rounded(result.wall_temperature) == "412.47"
 }
 
 test "naming a valid alternative gets an answer, though its wall first overshoots the table" {
-  calculation = solve_water(under_flux(2.5e5), "sieder-tate")
+  problem = pipe_under_flux(speed: 1.0, inlet: 300.0, flux: 2.5e5)
+  calculation = solve_water(problem, "sieder-tate")
   answer = answer_by(calculation, "sieder-tate", rounds: 15)
   expect rounded(calculation.rounds[0].properties.temperature) == "318.00"
   expect rounded(calculation.rounds[0].wall_estimate) == "361.30"
@@ -170,6 +151,6 @@ test "naming a valid alternative gets an answer, though its wall first overshoot
   expect differences(answer) == ["dittus-boelter-heating -14.22", "gnielinski -5.68"]
   expect calculation.second_working
 
-  invalid = solve_water(under_flux(2.5e5), "hausen")
+  invalid = solve_water(problem, "hausen")
   expect invalid.outcome is :named_not_valid and not invalid.second_working
 }

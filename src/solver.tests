@@ -4,17 +4,9 @@ import ./formula
 import ./correlation { Correlation, Range }
 import ./flow { Geometry, Pipe, Plate }
 import ./model { look_up }
-import ./samples { pipe_problem }
+import ./samples { heated_pipe, pipe_problem, plate_problem }
+import ./solving { answer_of, solve_air, solve_water }
 import ./units { Kelvin, Positive }
-
-fn solve_water(problem: Problem) -> Calculation {
-  solve(samples.water(), samples.library(), problem)
-}
-
-fn Calculation.answer(self) -> Answer {
-  :solved(answer) = @outcome else panic("there's no answer")
-  answer
-}
 
 fn Calculation.final_temperature(self) -> F64 { @rounds[@rounds.size - 1].properties.temperature }
 
@@ -27,15 +19,15 @@ fn water_from(lowest: F64) -> Fluid {
 }
 
 test "heated water settles at the mean of its inlet and outlet" {
-  calculation = solve_water(pipe_problem(speed: 1.0, inlet: 300.0, wall: 350.0))
-  Answer { correlation, result, .. } = calculation.answer()
+  calculation = solve_water(heated_pipe())
+  Answer { correlation, result, .. } = answer_of(calculation)
   expect correlation == "gnielinski" and calculation.final_temperature().is_near(313.77185, 0.001)
   expect result.coefficient.is_near(5558.09, 0.02) and result.heat_rate.is_near(36_050.7, 0.2)
   expect calculation.rounds[0].properties.temperature == 300.0 and calculation.rounds.size > 2
 }
 
 test "the other valid correlations are compared with the answer" {
-  answer = solve_water(pipe_problem(speed: 1.0, inlet: 300.0, wall: 350.0)).answer()
+  answer = answer_of(solve_water(heated_pipe()))
   [low, high] = answer.alternatives else panic("two others are valid")
   expect low.correlation == "dittus-boelter-heating"
     and low.difference_percent.is_near(-8.9414, 0.001)
@@ -45,7 +37,7 @@ test "the other valid correlations are compared with the answer" {
 
 test "a wall beyond the table rules out only the correlation that needs its viscosity" {
   calculation = solve_water(pipe_problem(speed: 1.0, inlet: 300.0, wall: 371.0))
-  expect calculation.answer().alternatives.map(other => other.correlation)
+  expect answer_of(calculation).alternatives.map(other => other.correlation)
     == ["dittus-boelter-heating"]
   expect calculation.rejected.last()
     is some(Rejection { correlation: "sieder-tate", failed: :known_value(_), .. })
@@ -53,29 +45,28 @@ test "a wall beyond the table rules out only the correlation that needs its visc
 
 test "air keeps its mass flow as it expands" {
   problem = pipe_problem(speed: 10.0, inlet: 300.0, wall: 450.0)
-  result = solve(samples.air(), samples.library(), problem).answer().result
+  result = answer_of(solve_air(problem)).result
   expect result.nusselt.is_near(31.4519, 0.0001) and result.heat_rate.is_near(509.063, 0.001)
 }
 
 test "a plate takes one round" {
   (speed, name, nusselt) = each((10.0, "plate-laminar", 288.231), (100.0, "plate-mixed", 3388.22))
-  geometry = Geometry.plate(Plate { length: 0.5, width: 2.0 })
-  problem = Problem { geometry, speed, fluid_temperature: 300.0, wall_temperature: 400.0 }
-  calculation = solve(samples.air(), samples.library(), problem)
-  expect calculation.rounds.size == 1 and calculation.answer().correlation == name
-  expect calculation.answer().result.nusselt.is_near(nusselt, 0.01)
+  problem = plate_problem(0.5, speed, from: 300.0, wall: 400.0, width: 2.0)
+  calculation = solve_air(problem)
+  expect calculation.rounds.size == 1 and answer_of(calculation).correlation == name
+  expect answer_of(calculation).result.nusselt.is_near(nusselt, 0.01)
 }
 
 test "no heat flows between equal temperatures" {
-  result = solve_water(pipe_problem(speed: 1.0, inlet: 300.0, wall: 300.0)).answer().result
+  result = answer_of(solve_water(pipe_problem(speed: 1.0, inlet: 300.0, wall: 300.0))).result
   expect result.heat_rate == 0.0 and result.outlet_temperature == 300.0
 }
 
 test "a flow that starts where nothing is valid can end where something is" {
   calculation = solve_water(pipe_problem(speed: 0.05, inlet: 350.0, wall: 290.0))
   expect calculation.rounds[0].trial is some(Trial { is_valid: false, .. })
-  expect calculation.answer().correlation == "hausen"
-  expect calculation.answer().result.heat_rate.is_near(-1592.15, 0.01)
+  expect answer_of(calculation).correlation == "hausen"
+  expect answer_of(calculation).result.heat_rate.is_near(-1592.15, 0.01)
 }
 
 test "a correlation that's valid only at the start gives no answer" {
@@ -86,13 +77,13 @@ test "a correlation that's valid only at the start gives no answer" {
 
 test "a pipe that's exactly ten diameters long is long enough" {
   geometry = Geometry.pipe(Pipe { diameter: 0.07, length: 0.7 })
-  calculation = solve_water(Problem { ..pipe_problem(1.0, 300.0, 350.0), geometry })
+  calculation = solve_water(Problem { ..heated_pipe(), geometry })
   expect calculation.outcome is :solved(Answer { correlation: "gnielinski", .. })
-  expect calculation.answer().alternatives.size == 2
+  expect answer_of(calculation).alternatives.size == 2
 }
 
 test "with no correlations there's no answer" {
-  calculation = solve(samples.water(), Library(), pipe_problem(1.0, 300.0, 350.0))
+  calculation = solve_water(heated_pipe(), library: Library())
   expect calculation.outcome is :no_valid_correlation and calculation.rounds.size == 1
 }
 
@@ -100,7 +91,7 @@ test "with no correlations there's no answer" {
 test "a flow that flips between two correlations has no answer" {
   var library = samples.library(["hausen", "gnielinski"])
   library["gnielinski"].ranges = [Range { group: :reynolds, min: 2_300.0 }]
-  calculation = solve(samples.water(), library, pipe_problem(0.053, 350.0, 290.0))
+  calculation = solve_water(pipe_problem(speed: 0.053, inlet: 350.0, wall: 290.0), library: library)
   expect calculation.outcome is :not_settled and calculation.rounds.size == 100
   expect calculation.rounds[98].trial?.correlation != calculation.rounds[99].trial?.correlation
   expect calculation.rejected.size == 1
@@ -117,8 +108,7 @@ test "an inlet outside the table isn't worked on" {
 test "a film temperature that's exactly the table's first is in the table" {
   air = samples.air()
   fluid = Fluid { rows: [Properties { ..air.rows[0], temperature: 223.15 }, air.rows[1]] }
-  geometry = Geometry.plate(Plate { length: 0.5, width: 2.0 })
-  problem = Problem { geometry, speed: 1.0, fluid_temperature: 173.15, wall_temperature: 273.15 }
+  problem = plate_problem(length: 0.5, speed: 1.0, from: 173.15, wall: 273.15, width: 2.0)
   calculation = solve(fluid, samples.library(), problem)
   expect calculation.outcome is :solved(_)
   expect calculation.rounds[0].properties == fluid.rows[0]

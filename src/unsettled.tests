@@ -4,13 +4,10 @@ import ./correlation { Correlation }
 import ./flow { Problem }
 import ./samples
 import ./solver { Calculation }
-
-fn solve_water(problem: Problem, named: Text? = none) -> Calculation {
-  solver.solve(samples.water(), samples.library(), problem, named)
-}
+import ./solving { answer_of, rounded, solve_water }
 
 fn temperatures(calculation: Calculation) -> List<Text> {
-  calculation.rounds.map(round => round.properties.temperature.to_fixed(2))
+  calculation.rounds.map(round => rounded(round.properties.temperature))
 }
 
 fn flipping_plate() -> Problem {
@@ -22,12 +19,10 @@ test "a plate that flips with whole steps is solved with half steps" {
   expect calculation.outcome is :solved(_) and calculation.second_working
   expect temperatures(calculation) is ["280.00", _, _, _, _, _, _, "315.59"]
 
-  :solved(answer) = calculation.outcome else panic("there's no answer")
+  answer = answer_of(calculation)
   expect answer.correlation == "plate-mixed"
-  expect answer.result.wall_temperature?.to_fixed(2) == "351.19"
-  expect answer.warnings is [only]
-    and only.place is :peak
-    and only.temperature.to_fixed(2) == "386.78"
+  expect rounded(answer.result.wall_temperature) == "351.19"
+  expect answer.warnings is [only] and only.place is :peak and rounded(only.temperature) == "386.78"
   expect answer.cautions is [only] and only.effect is :buoyancy
 }
 
@@ -44,10 +39,10 @@ test "a named correlation that the unnamed reply doesn't offer is retried from t
   )
 
   problem = samples.plate_under_flux(length: 0.7, speed: 0.6, from: 280.0, flux: 4e4)
-  unnamed = solver.solve(samples.water(), library, problem)
+  unnamed = solve_water(problem, library: library)
   expect unnamed.outcome is :solved(_) and unnamed.rejected[0].correlation == "plate-mixed"
 
-  named = solver.solve(samples.water(), library, problem, "plate-mixed")
+  named = solve_water(problem, "plate-mixed", library)
   expect named.outcome is :solved(answer) and answer.correlation == "plate-mixed"
   expect named.second_working and temperatures(named)[0] == "280.00"
   expect named.rounds[0].wall_estimate == 280.0

@@ -1,6 +1,6 @@
 import ./correlation { Walls }
 import ./formula
-import ./samples { heated_pipe }
+import ./samples { pipe_conditions }
 
 fn why_not(correlation: Correlation, conditions: Conditions) -> Text {
   match judge(correlation, conditions) {
@@ -10,19 +10,22 @@ fn why_not(correlation: Correlation, conditions: Conditions) -> Text {
 }
 
 test "a valid correlation gives its Nusselt number" {
-  verdict = judge(samples.correlation("dittus-boelter-heating"), heated_pipe(100_000.0))
+  verdict = judge(samples.correlation("dittus-boelter-heating"), pipe_conditions(100_000.0))
   expect verdict is :valid(nusselt) and nusselt.is_near(230.0, 1e-9)
 }
 
 test "a range includes its ends, and nothing beyond rounding" {
   gnielinski = samples.correlation("gnielinski")
-  for reynolds in [3e3, 5e6] { expect why_not(gnielinski, heated_pipe(reynolds)) == "valid" }
+  for reynolds in [3e3, 5e6] {
+    expect why_not(gnielinski, pipe_conditions(reynolds)) == "valid"
+  }
+
   for reynolds in [F64(3e3).nextafter(0.0), F64(5e6).nextafter(6e6)] {
-    expect why_not(gnielinski, heated_pipe(reynolds)) == "valid"
+    expect why_not(gnielinski, pipe_conditions(reynolds)) == "valid"
   }
 
   for reynolds in [2_999.999_999_99, 5_000_000.000_01] {
-    expect why_not(gnielinski, heated_pipe(reynolds)) == "It needs 3000 <= Re <= 5000000."
+    expect why_not(gnielinski, pipe_conditions(reynolds)) == "It needs 3000 <= Re <= 5000000."
   }
 }
 
@@ -37,18 +40,18 @@ test "each kind of failed condition is explained" {
     ),
   )
 
-  expect why_not(samples.correlation(name), heated_pipe(20_000.0)) == explanation
+  expect why_not(samples.correlation(name), pipe_conditions(20_000.0)) == explanation
 }
 
 test "a formula with no usable result is rejected, though its ranges hold" {
   nusselt =
     formula.parse(each("0", "1000 - Re", "1 / 0", "1e300", "1e-300")) else panic("it parses")
   broken = Correlation { ..samples.correlation("gnielinski"), nusselt }
-  expect judge(broken, heated_pipe(20_000.0)) == :rejected(:usable_result)
+  expect judge(broken, pipe_conditions(20_000.0)) == :rejected(:usable_result)
 }
 
 test "of several failed conditions, the first is listed" {
-  conditions = heated_pipe(20_000.0)
+  conditions = pipe_conditions(20_000.0)
   var correlation = Correlation {
     shape: :pipe,
     wall: :flux,
@@ -83,12 +86,13 @@ test "of several failed conditions, the first is listed" {
 
 test "with no difference in temperature, the fluid isn't heated or cooled" {
   correlation = samples.correlation(each("dittus-boelter-heating", "dittus-boelter-cooling"))
-  conditions = Conditions { ..heated_pipe(20_000.0), direction: none }
+  conditions = Conditions { ..pipe_conditions(20_000.0), direction: none }
   expect judge(correlation, conditions) is :rejected(:direction(_))
 }
 
 test "a failed range is sent with the value and the bounds" {
-  :rejected(unmet) = judge(samples.correlation("hausen"), heated_pipe(2_500.0)) else panic("valid")
+  :rejected(unmet) =
+    judge(samples.correlation("hausen"), pipe_conditions(2_500.0)) else panic("valid")
   expect json.encode(unmet)
     == `{"condition":"range","value":2500,"range":{"group":"Re","max":2300}}`
 }
@@ -105,7 +109,7 @@ test "a correlation for the other wall is rejected, and can't stand in" {
 
   for (walls, wall, verdict) in cases {
     marked = Correlation { ..samples.correlation("gnielinski"), wall: walls }
-    conditions = Conditions { ..heated_pipe(20_000.0), wall }
+    conditions = Conditions { ..pipe_conditions(20_000.0), wall }
     expect why_not(marked, conditions) == verdict
     expect (stretch(marked, conditions) is not none) == (verdict == "valid")
   }

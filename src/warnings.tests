@@ -1,47 +1,36 @@
-import ./flow { Geometry, Pipe, Plate }
-import ./samples
+import ./samples { pipe_problem, pipe_under_flux, plate_problem, plate_under_flux }
 import ./solver { Answer }
-
-fn pipe(length: F64) -> Geometry { :pipe(Pipe { diameter: 0.02, length }) }
-
-const plate = Geometry.plate(Plate { length: 0.5, width: 2.0 })
-
-fn answer_to(fluid: Fluid, geometry: Geometry, speed: F64, from: F64, wall: F64) -> Answer {
-  problem = Problem { geometry, speed, fluid_temperature: from, wall_temperature: wall }
-  :solved(answer) =
-    solver.solve(fluid, samples.library(), problem).outcome else panic("there's no answer")
-  answer
-}
+import ./solving { answer_of, rounded, solve_air, solve_water }
 
 // Each warning's place and temperature, and which side of the table it's explained as being on.
 fn summaries(warnings: [Warning]) -> List<Text> {
   warnings.map(warning => {
     side = ["above", "below"].filter(word => warning.explanation.contains(word)).join(" and ")
-    "{warning.place.name} {warning.temperature.to_fixed(2)} {side}"
+    "{warning.place.name} {rounded(warning.temperature)} {side}"
   })
 }
 
-fn kilowatts(answer: Answer) -> Text { (answer.result.heat_rate / 1_000.0).to_fixed(2) }
+fn kilowatts(answer: Answer) -> Text { rounded(answer.result.heat_rate / 1_000.0) }
 
 test "water that's heated beyond its table is warned of at the outlet and the wall" {
-  answer = answer_to(samples.water(), pipe(6.0), speed: 1.0, from: 300.0, wall: 450.0)
+  answer = answer_of(solve_water(pipe_problem(speed: 1.0, inlet: 300.0, wall: 450.0, length: 6.0)))
   expect answer.correlation == "gnielinski" and kilowatts(answer) == "175.70"
   expect summaries(answer.warnings) == ["outlet 433.23 above", "wall 450.00 above"]
   expect answer.warnings.all(warning => warning.lowest == 280.0 and warning.highest == 370.0)
 }
 
 test "so is water that's cooled beyond it" {
-  answer = answer_to(samples.water(), pipe(10.0), speed: 1.0, from: 340.0, wall: 250.0)
+  answer = answer_of(solve_water(pipe_problem(speed: 1.0, inlet: 340.0, wall: 250.0, length: 10.0)))
   expect kilowatts(answer) == "-104.19"
   expect summaries(answer.warnings) == ["outlet 258.95 below", "wall 250.00 below"]
 }
 
 test "an alternative's outlet gives no warning" {
-  answer = answer_to(samples.air(), pipe(1.45), speed: 20.0, from: 300.0, wall: 600.0)
+  answer = answer_of(solve_air(pipe_problem(speed: 20.0, inlet: 300.0, wall: 600.0, length: 1.45)))
   expect answer.correlation == "gnielinski"
-  expect answer.result.outlet_temperature?.to_fixed(2) == "496.85"
+  expect rounded(answer.result.outlet_temperature) == "496.85"
   other = answer.alternatives.first_where(found => found.correlation == "dittus-boelter-heating")
-  expect other?.result.outlet_temperature?.to_fixed(2) == "504.66"
+  expect rounded(other?.result.outlet_temperature) == "504.66"
   expect summaries(answer.warnings) == ["wall 600.00 above"]
 }
 
@@ -53,13 +42,15 @@ test "a plate is warned of its fluid and its wall, unless they're at the table's
   ]
 
   for (from, wall, heat_rate, expected) in cases {
-    answer = answer_to(samples.water(), plate, speed: 0.5, from: from, wall: wall)
+    problem = plate_problem(length: 0.5, speed: 0.5, from: from, wall: wall, width: 2.0)
+    answer = answer_of(solve_water(problem))
     expect kilowatts(answer) == heat_rate and summaries(answer.warnings) == expected
   }
 }
 
 test "an outlet that reaches the table's end gives no warning" {
-  answer = answer_to(samples.water(), pipe(1_000.0), speed: 1.0, from: 300.0, wall: 370.0)
+  answer =
+    answer_of(solve_water(pipe_problem(speed: 1.0, inlet: 300.0, wall: 370.0, length: 1_000.0)))
   expect answer.result.outlet_temperature == 370.0 and answer.warnings.is_empty()
 }
 
@@ -71,7 +62,7 @@ test "only an outlet is allowed rounding, and only a part in 1e12" {
   (end, outward) = each((280.0, -1.0), (370.0, 1.0))
   (near, beyond) = (end * (1.0 + outward * 0.9e-12), end * (1.0 + outward * 1.1e-12))
   next = end.nextafter(end + outward)
-  problem = samples.pipe_problem(speed: 1.0, inlet: next, wall: next)
+  problem = pipe_problem(speed: 1.0, inlet: next, wall: next)
   expect list(samples.water(), problem, with_outlet(near)).map(warning => warning.place)
     == [:fluid, :wall]
   expect list(samples.water(), problem, with_outlet(beyond))
@@ -83,13 +74,7 @@ test "under a flux, the far wall is allowed the same rounding" {
   (end, outward) = each((280.0, -1.0), (370.0, 1.0))
   part = each(0.9e-12, 1.1e-12)
   places: List<Place> = if part < 1e-12 { [] } else { [:wall] }
-  problem = Problem {
-    geometry: pipe(3.0),
-    speed: 1.0,
-    fluid_temperature: 300.0,
-    heat_flux: outward,
-  }
-
+  problem = pipe_under_flux(speed: 1.0, inlet: 300.0, flux: outward)
   wall = end * (1.0 + outward * part)
   in_pipe = Transfer {
     ..with_outlet(300.0),
@@ -100,8 +85,8 @@ test "under a flux, the far wall is allowed the same rounding" {
   expect list(samples.water(), problem, in_pipe).map(warning => warning.place) == places
 
   on_plate = Transfer { ..with_outlet(300.0), outlet_temperature: none, wall_temperature: wall }
-  found = list(samples.water(), Problem { ..problem, geometry: plate }, on_plate)
-  expect found.map(warning => warning.place) == places
+  plate = plate_under_flux(length: 0.5, speed: 1.0, from: 300.0, flux: outward, width: 2.0)
+  expect list(samples.water(), plate, on_plate).map(warning => warning.place) == places
 }
 
 test "under a flux, a plate is warned of its peak, unless it's warned of its wall" {
@@ -113,10 +98,9 @@ test "under a flux, a plate is warned of its peak, unless it's warned of its wal
   ]
 
   for (flux, wall, expected) in cases {
-    problem = samples.plate_under_flux(length: 0.2, speed: 0.3, from: 300.0, flux: flux)
-    :solved(answer) = solver.solve(samples.water(), samples.library(), problem).outcome
-      else panic("there's no answer")
-    expect answer.result.wall_temperature?.to_fixed(2) == wall
+    problem = plate_under_flux(length: 0.2, speed: 0.3, from: 300.0, flux: flux)
+    answer = answer_of(solve_water(problem))
+    expect rounded(answer.result.wall_temperature) == wall
     expect summaries(answer.warnings) == expected
   }
 }
@@ -126,7 +110,7 @@ test "a plate's peak is allowed the far wall's rounding, and a pipe has no peak"
   part = each(0.9e-12, 1.1e-12)
   places: List<Place> = if part < 1e-12 { [] } else { [:peak] }
   flux = (end * (1.0 + outward * part) - 300.0) / 1.5
-  problem = samples.plate_under_flux(length: 1.0, speed: 1.0, from: 300.0, flux: flux)
+  problem = plate_under_flux(length: 1.0, speed: 1.0, from: 300.0, flux: flux)
   transfer = Transfer {
     nusselt: 1.0,
     coefficient: 1.0,
@@ -135,5 +119,6 @@ test "a plate's peak is allowed the far wall's rounding, and a pipe has no peak"
   }
 
   expect list(samples.water(), problem, transfer).map(warning => warning.place) == places
-  expect list(samples.water(), Problem { ..problem, geometry: pipe(3.0) }, transfer).is_empty()
+  pipe = pipe_under_flux(speed: 1.0, inlet: 300.0, flux: flux)
+  expect list(samples.water(), pipe, transfer).is_empty()
 }
