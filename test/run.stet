@@ -1,14 +1,8 @@
 // Runs the largest library that the limits allow through the built server, on a real disk.
-//
-// It starts in an empty folder, with the program's path in PROGRAM and its address in URL.
 import exec
 import json { Json }
-import settings
 import unix
-import web
-
-data Session is Json { token: Text }
-data Names is Json { names: List<Text> }
+import ./built_server { Names, log_in, put, start, student }
 
 data Outcome is Json {
   status: Text,
@@ -17,24 +11,6 @@ data Outcome is Json {
 }
 
 data Calculation is Json { outcome: Outcome, rounds: List<json.RawJson>, second_working: Bool }
-
-// Starts the server, and waits until it says that it's ready.
-fn start() -> exec.Child {
-  program = settings.program("PROGRAM") else panic("PROGRAM isn't set")
-  options = exec.Start {
-    output: :pipe,
-    error: :inherit,
-    env: [
-      exec.Variable { name: "ADMIN_NAME", value: "admin" },
-      exec.Variable { name: "ADMIN_PASSWORD", value: "a long password" },
-    ],
-    overrides: exec.any_environment(),
-  }
-
-  :started(server) = exec.start(program, options) else panic("the server didn't start")
-  if Exec.stream(server, :output)?.next() is none { panic("the server didn't start") }
-  server
-}
 
 // Something like water, in 1,000 rows.
 fn longest_table() -> Text {
@@ -70,7 +46,7 @@ fn costliest_correlation(wall: Str, formula: Str) -> Text {
     + "]}"
 }
 
-fn calculate(api: web.Client, speed: Int, given: Str, value: Int, named: Text?) -> Calculation {
+fn calculate(speed: Int, given: Str, value: Int, named: Text?) -> Calculation {
   problem = json.object()
     .put("fluid", "water")
     .object("geometry", json.object().put("shape", "pipe").put("diameter", 0.02).put("length", 3))
@@ -78,7 +54,7 @@ fn calculate(api: web.Client, speed: Int, given: Str, value: Int, named: Text?) 
     .put("fluid_temperature", 350)
     .put(given, value)
     .put("correlation", named)
-  api.post_json<Calculation>("/calculations", problem.finish())
+  student().post_json<Calculation>("/calculations", problem.finish())
 }
 
 fn expect_solved(calculation: Calculation, by: Str) {
@@ -95,33 +71,23 @@ fn expect_unsettled(calculation: Calculation) {
   }
 }
 
-fn put(api: web.Client, path: Url, body: Str) {
-  _ = api.request(path, web.Request {
-    method: "PUT",
-    body: :bytes("application/json", copy body.bytes),
-  })
-}
-
 fn main() {
-  url = settings.url("URL") else panic("URL isn't set")
-  student = web.Client { site: web.site(url) }
-  var admin = web.Client { site: web.site(url) }, server = start()
-  token = admin.post_json<Session>("/login", `{"name":"admin","password":"a long password"}`).token
-  admin.auth = web.bearer_from_secret(copy token, url)
+  var server = start(admin: "admin")
+  admin = log_in("admin").client()
   put(admin, "/fluids/water", longest_table())
   for number in 0..200 {
     put(admin, "/correlations/{number}", costliest_correlation("temperature", jumps_with_flow))
   }
 
   _ = exec.stop(server, :kill, 0s)
-  server = start()
-  if student.get_json<Names>("/correlations").names.size != 200 { panic("a correlation is lost") }
+  server = start(admin: "admin")
+  if student().get_json<Names>("/correlations").names.size != 200 { panic("a correlation is lost") }
 
   // They're all equally uncertain, so the service picks the first by name.
   names: List<Text?> = [none, "99"]
   for named in names {
-    expect_solved(calculate(student, 5, "wall_temperature", 290, named), by: named else "0")
-    expect_unsettled(calculate(student, 1, "wall_temperature", 290, named))
+    expect_solved(calculate(5, "wall_temperature", 290, named), by: named else "0")
+    expect_unsettled(calculate(1, "wall_temperature", 290, named))
   }
 
   for number in 0..200 {
@@ -129,8 +95,8 @@ fn main() {
   }
 
   for named in names {
-    expect_solved(calculate(student, 1, "heat_flux", 1_000, named), by: named else "0")
-    expect_unsettled(calculate(student, 1, "heat_flux", -100_000, named))
+    expect_solved(calculate(1, "heat_flux", 1_000, named), by: named else "0")
+    expect_unsettled(calculate(1, "heat_flux", -100_000, named))
   }
 
   // On Windows, :term is a kill.
