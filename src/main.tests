@@ -2,7 +2,8 @@
 import server/access_test { Customer }
 import server/request_search
 import server/scenarios
-import ./scenes/clients { add_instructor, heated_water, log_in, naming, store_examples }
+import ./samples { heated_pipe }
+import ./scenes/clients { add_instructor, log_in, store_examples, submission }
 
 // Runs the real server on a simulated network, disk and clock.
 pub fn with_server(scenario: fn()) {
@@ -14,8 +15,8 @@ fn set_up_course(name: Str) -> Customer {
   _ = add_instructor(admin, name)
   (instructor, spare) = (log_in(name), log_in(name))
   store_examples(instructor)
-  _ = instructor.post("/calculations", heated_water)
-  _ = instructor.post("/calculations", naming(heated_water, `"sieder-tate"`))
+  _ = instructor.post("/calculations", submission(heated_pipe()))
+  _ = instructor.post("/calculations", submission(heated_pipe(), "sieder-tate"))
 
   former_id = add_instructor(admin, "former-{name}").text_at("id")
   former = log_in("former-{name}")

@@ -1,6 +1,9 @@
 // What admins, instructors and students do in the scenes in this folder.
-import json
+import format
+import json { Json }
 import server/scenarios { Reply, TestClient, anonymous, as_user, start }
+import ../correlation { Correlation, Shape }
+import ../flow { Problem }
 import ../samples
 
 pub fn log_in(name: Str) -> TestClient {
@@ -47,21 +50,19 @@ pub fn store_examples(instructor: TestClient) {
   }
 }
 
-// A correlation that gives this Nusselt number for any pipe.
-pub fn constant_correlation(nusselt: Int) -> Text {
-  `{"shape":"pipe","nusselt":"NU","ranges":[{"group":"Re","min":0}],"uncertainty_percent":5}`.replace(
-    "NU",
-    "{nusselt}",
-  )
+// The JSON of a correlation that has this formula, and holds for any flow of its shape.
+pub fn made_up_correlation(nusselt: Str, shape: Shape = :pipe) -> Text {
+  json.encode(Correlation { ..samples.for_any_pipe(nusselt), shape, uncertainty_percent: 5.0 })
 }
 
-pub const heated_water = `{"fluid":"water","geometry":{"shape":"pipe","diameter":0.02,"length":3},"speed":1,"fluid_temperature":300,"wall_temperature":350}`
+pub fn submit(body: Str) -> Reply { anonymous().post("/calculations", body) }
 
-// The problem, with this JSON as its `correlation`.
-pub fn naming(problem: Str, value: Str) -> Text { `{"correlation":` + value + "," + problem[1..] }
+data Submission is Json { fluid: Text, correlation: Text?, problem: format.Flat<Problem> }
 
-pub fn calculate(problem: Str) -> Reply { anonymous().post("/calculations", problem) }
+pub fn submission(problem: Problem, named: Text? = none, fluid: Str = "water") -> Text {
+  json.encode(Submission { fluid, correlation: named, problem: format.Flat(problem) })
+}
 
-pub fn water_under_flux(flux: Str) -> Text {
-  heated_water.replace(`"wall_temperature":350`, `"heat_flux":` + flux)
+pub fn calculate(problem: Problem, named: Text? = none, fluid: Str = "water") -> Reply {
+  submit(submission(problem, named, fluid))
 }

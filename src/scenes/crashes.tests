@@ -3,10 +3,8 @@ import json
 import tasks
 import server/scenarios { anonymous, power_loss, start }
 import ../main { with_server }
-import ../samples
-import ./clients {
-  account_paths, calculate, constant_correlation, heated_water, log_in, restart_as,
-}
+import ../samples { heated_pipe }
+import ./clients { account_paths, calculate, log_in, made_up_correlation, restart_as }
 
 // This runs many times, with a crash, a power loss, a full disk or a failed sync at each write.
 test "whatever fails, what was acknowledged is kept" with scenarios {
@@ -14,7 +12,7 @@ test "whatever fails, what was acknowledged is kept" with scenarios {
     admin = log_in("admin")
     saves = [
       ("/fluids/water", Text(samples.water_json)),
-      ("/correlations/c", constant_correlation(100)),
+      ("/correlations/c", made_up_correlation("100")),
     ]
     replies = simulate(() => tasks.map(saves, ((path, body)) => admin.put(path, body)))
     for i, (path, _) in saves {
@@ -28,7 +26,7 @@ test "whatever fails, a replacement or a delete is all or nothing, and lasts if 
   with_server(() => {
     (admin, student) = (log_in("admin"), anonymous())
     water = admin.put("/fluids/f", samples.water_json).body
-    correlation = admin.put("/correlations/c", constant_correlation(100)).body
+    correlation = admin.put("/correlations/c", made_up_correlation("100")).body
     (replaced, deleted) =
       simulate(() => (admin.put("/fluids/f", samples.air_json), admin.delete("/correlations/c")))
     power_loss()
@@ -60,11 +58,11 @@ test "whatever fails, an admin's removal is all or nothing, and lasts if acknowl
 test "the deepest formula that's accepted still works after a power loss" with scenarios {
   with_server(() => {
     admin = log_in("admin")
-    deepest = constant_correlation(77).replace("77", "-".repeat(498) + "77")
+    deepest = made_up_correlation("-".repeat(498) + "77")
     expect admin.put("/fluids/water", samples.water_json).status() == 201
     expect admin.put("/correlations/deep", deepest).status() == 201
     power_loss()
     start([])
-    expect calculate(heated_water).int_at("outcome.result.nusselt") == 77
+    expect calculate(heated_pipe()).int_at("outcome.result.nusselt") == 77
   })
 }

@@ -3,11 +3,11 @@ import json
 import tasks
 import server/scenarios { anonymous, as_user }
 import ../main { with_server }
-import ../samples
+import ../samples { heated_pipe }
 import ../solver { Calculation }
 import ./clients {
-  account_paths, add_instructor, calculate, change_to_stolen, constant_correlation, heated_water,
-  log_in, log_in_as_thief, naming, restart_as, store_examples,
+  account_paths, add_instructor, calculate, change_to_stolen, log_in, log_in_as_thief,
+  made_up_correlation, restart_as, store_examples,
 }
 
 test "when instructors save at once, one creates, and a student sees a single version"
@@ -17,9 +17,9 @@ test "when instructors save at once, one creates, and a student sees a single ve
     expect admin.put("/fluids/water", samples.water_json).status() == 201
     replies = simulate(only: [], () => tasks.map_index(3, i => {
       if i < 2 {
-        admin.put("/correlations/c", constant_correlation(100 + i))
+        admin.put("/correlations/c", made_up_correlation("{100 + i}"))
       } else {
-        calculate(heated_water)
+        calculate(heated_pipe())
       }
     }))
 
@@ -39,7 +39,7 @@ test "when instructors save at once, one creates, and a student sees a single ve
 test "of two instructors, one gets the library's last place, and either may still replace"
     with scenarios {
   with_server(() => {
-    (admin, body) = (log_in("admin"), constant_correlation(100))
+    (admin, body) = (log_in("admin"), made_up_correlation("100"))
     _ = add_instructor(admin, "ann")
     instructors = [admin, log_in("ann")]
     for number in 0..199 {
@@ -62,18 +62,18 @@ test "a student whose correlation is being deleted gets its answer or a refusal"
   with_server(() => {
     admin = log_in("admin")
     store_examples(admin)
-    problem = naming(heated_water, `"sieder-tate"`)
-    (named, picked) =
-      (calculate(problem).body, calculate(heated_water).text_at("outcome.correlation"))
+    named = calculate(heated_pipe(), "sieder-tate").body
+    picked = calculate(heated_pipe()).text_at("outcome.correlation")
     replies = simulate(only: [], () => tasks.map_index(3, i => match i {
       0 => admin.delete("/correlations/sieder-tate")
-      1 => calculate(problem)
-      else => calculate(heated_water)
+      1 => calculate(heated_pipe(), "sieder-tate")
+      else => calculate(heated_pipe())
     }))
 
     expect replies[0].status() == 204 and replies[2].text_at("outcome.correlation") == picked
-    expect replies[1].body == named or replies[1].body == calculate(problem).body
-    expect calculate(problem).status() == 400
+    refused = calculate(heated_pipe(), "sieder-tate")
+    expect replies[1].body == named or replies[1].body == refused.body
+    expect refused.status() == 400
   })
 }
 

@@ -1,17 +1,15 @@
 // What a student is sent for a problem.
 import json
 import server/scenarios
-import ../flow { Geometry, Plate }
+import ../correlation { Range }
 import ../main { with_server }
-import ../samples
-import ./clients {
-  calculate, constant_correlation, heated_water, log_in, naming, store_examples, water_under_flux,
-}
+import ../samples { heated_pipe, pipe_problem, pipe_under_flux, plate_problem, plate_under_flux }
+import ./clients { calculate, log_in, made_up_correlation, store_examples, submit }
 
 test "a student gets the answer, the working, the comparison and the rejections" with scenarios {
   with_server(() => {
     store_examples(log_in("admin"))
-    reply = calculate(heated_water)
+    reply = calculate(heated_pipe())
     expect reply.status() == 200 and reply.text_at("outcome.status") == "solved"
     expect reply.text_at("outcome.correlation") == "gnielinski"
     expect reply.json_at("outcome.result.outlet_temperature").starts_with("327.543")
@@ -28,18 +26,23 @@ test "a student gets the answer, the working, the comparison and the rejections"
   })
 }
 
+fn oil_row(temperature: Str) -> Text {
+  `{"temperature":`
+    + temperature
+    + `,"density":8,"viscosity":0.5,"conductivity":3,"specific_heat":12}`
+}
+
 test "a plate's whole reply has the fields that README.md names" with scenarios {
   with_server(() => {
     admin = log_in("admin")
-    row = `{"temperature":T,"density":8,"viscosity":0.5,"conductivity":3,"specific_heat":12}`
-    table = `{"rows":[` + row.replace("T", "300") + "," + row.replace("T", "400") + "]}"
+    table = `{"rows":[` + oil_row("300") + "," + oil_row("400") + "]}"
     expect admin.put("/fluids/oil", table).status() == 201
-    for (name, nusselt) in [("a", 100), ("b", 150)] {
-      correlation = constant_correlation(nusselt).replace("pipe", "plate")
+    for (name, nusselt) in [("a", "100"), ("b", "150")] {
+      correlation = made_up_correlation(nusselt, :plate)
       expect admin.put("/correlations/{name}", correlation).status() == 201
     }
 
-    reply = calculate(
+    reply = submit(
       `{"fluid":"oil","geometry":{"shape":"plate","length":2,"width":5},"speed":1,"fluid_temperature":320,"wall_temperature":300}`
     )
     expect reply.json_at("outcome")
@@ -50,7 +53,7 @@ test "a plate's whole reply has the fields that README.md names" with scenarios 
         + `"warnings":[],"cautions":[]}`
     expect reply.json_at("rounds")
       == `[{"properties":`
-        + row.replace("T", "310")
+        + oil_row("310")
         + `,"conditions":{"shape":"plate","wall":"temperature","direction":"cooling",`
         + `"groups":{"Re":32,"Pr":2,"Pe":64}},`
         + `"trial":{"correlation":"a","is_valid":true,"nusselt":100,"coefficient":150,"next_temperature":310}}]`
@@ -60,7 +63,7 @@ test "a plate's whole reply has the fields that README.md names" with scenarios 
 test "wall temperatures and their estimates are sent under a flux, and only then" with scenarios {
   with_server(() => {
     store_examples(log_in("admin"))
-    reply = calculate(water_under_flux("100000"))
+    reply = calculate(pipe_under_flux(speed: 1.0, inlet: 300.0, flux: 1e5))
     expect reply.json_at("outcome.result.wall_temperature").starts_with("326.3")
     expect reply.json_at("outcome.result.outlet_wall_temperature").starts_with("333.5")
     expect reply.text_at("rounds.0.conditions.wall") == "flux"
@@ -68,34 +71,34 @@ test "wall temperatures and their estimates are sent under a flux, and only then
     expect reply.json_at("rounds.0.trial.next_wall_temperature")
       == reply.json_at("rounds.1.wall_estimate")
 
-    given = calculate(heated_water)
+    given = calculate(heated_pipe())
     expect not given.contains("wall_temperature") and not given.contains("wall_estimate")
   })
 }
 
-test "a student names a correlation for one problem, and null names none" with scenarios {
+test "a student names a correlation for one problem alone" with scenarios {
   with_server(() => {
     store_examples(log_in("admin"))
-    picked = calculate(heated_water).body
-    reply = calculate(naming(heated_water, `"dittus-boelter-heating"`))
+    picked = calculate(heated_pipe()).body
+    reply = calculate(heated_pipe(), "dittus-boelter-heating")
     expect reply.status() == 200
       and reply.text_at("outcome.correlation") == "dittus-boelter-heating"
     expect reply.json_at("outcome.result.outlet_temperature").starts_with("325.7")
     expect reply.text_at("outcome.alternatives.0.correlation") == "gnielinski"
 
-    expect calculate(heated_water).body == picked
-    expect calculate(naming(heated_water, "null")).body == picked
-    expect calculate(naming(heated_water, `"gnielinski"`)).body == picked
+    expect calculate(heated_pipe()).body == picked
+    expect calculate(heated_pipe(), "gnielinski").body == picked
   })
 }
 
 test "every calculation says whether it shows a second working" with scenarios {
   with_server(() => {
     store_examples(log_in("admin"))
-    strong = water_under_flux("250000")
-    expect calculate(naming(strong, `"sieder-tate"`)).json_at("second_working") == "true"
-    for problem in [strong, naming(strong, `"hausen"`), strong.replace(":300", ":27")] {
-      expect calculate(problem).json_at("second_working") == "false"
+    strong = pipe_under_flux(speed: 1.0, inlet: 300.0, flux: 2.5e5)
+    frozen = pipe_under_flux(speed: 1.0, inlet: 27.0, flux: 2.5e5)
+    expect calculate(strong, "sieder-tate").json_at("second_working") == "true"
+    for reply in [calculate(strong), calculate(strong, "hausen"), calculate(frozen)] {
+      expect reply.json_at("second_working") == "false"
     }
   })
 }
@@ -103,8 +106,7 @@ test "every calculation says whether it shows a second working" with scenarios {
 test "an answer warns of temperatures beyond the table, and no other outcome does" with scenarios {
   with_server(() => {
     store_examples(log_in("admin"))
-    scalded = heated_water.replace(`"length":3`, `"length":6`).replace(":350", ":450")
-    reply = calculate(scalded)
+    reply = calculate(pipe_problem(speed: 1.0, inlet: 300.0, wall: 450.0, length: 6.0))
     expect reply.int_at("outcome.warnings.size") == 2
     expect reply.text_at("outcome.warnings.0.where") == "outlet"
     expect reply.json_at("outcome.warnings.0.temperature")
@@ -115,11 +117,8 @@ test "an answer warns of temperatures beyond the table, and no other outcome doe
         + `The fluid might boil, condense or freeze there, which the answer doesn't allow for."}`
 
     for (problem, status) in [
-      (scalded.replace(":300", ":350"), "outside_table"),
-      (
-        heated_water.replace(`"speed":1`, `"speed":0.09`).replace(":350", ":360"),
-        "no_valid_correlation",
-      ),
+      (pipe_problem(speed: 1.0, inlet: 350.0, wall: 450.0, length: 6.0), "outside_table"),
+      (pipe_problem(speed: 0.09, inlet: 300.0, wall: 360.0), "no_valid_correlation"),
     ] {
       unsolved = calculate(problem)
       expect unsolved.text_at("outcome.status") == status and not unsolved.contains("warnings")
@@ -127,17 +126,10 @@ test "an answer warns of temperatures beyond the table, and no other outcome doe
   })
 }
 
-// A problem on a plate that's 1 m wide, with the rest of its fields.
-fn on_plate(fluid: Str, length: F64, rest: Str) -> Text {
-  geometry = json.encode(Geometry.plate(Plate { length, width: 1.0 }))
-  `{"fluid":` + json.quote(fluid) + `,"geometry":` + geometry + "," + rest + "}"
-}
-
 test "a plate whose mean wall is in the table is warned of a peak that isn't" with scenarios {
   with_server(() => {
     store_examples(log_in("admin"))
-    reply =
-      calculate(on_plate("water", 0.2, `"speed":0.3,"fluid_temperature":300,"heat_flux":80000`))
+    reply = calculate(plate_under_flux(length: 0.2, speed: 0.3, from: 300.0, flux: 8e4))
     expect reply.json_at("outcome.result.wall_temperature").starts_with("369.95")
     expect reply.int_at("outcome.warnings.size") == 1
     temperature = reply.json_at("outcome.warnings.0.temperature")
@@ -156,18 +148,18 @@ test "an answer cautions a student when friction or buoyancy may put it far off"
     admin = log_in("admin")
     store_examples(admin)
     expect admin.put("/fluids/air", samples.air_json).status() == 201
-    for (rest, effect) in [
-      (`"speed":400,"fluid_temperature":300,"wall_temperature":350`, "friction"),
-      (`"speed":0.05,"fluid_temperature":300,"wall_temperature":400`, "buoyancy"),
+    for (problem, effect) in [
+      (plate_problem(length: 0.5, speed: 400.0, from: 300.0, wall: 350.0), "friction"),
+      (plate_problem(length: 0.5, speed: 0.05, from: 300.0, wall: 400.0), "buoyancy"),
     ] {
-      reply = calculate(on_plate("air", 0.5, rest))
+      reply = calculate(problem, fluid: "air")
       expect reply.int_at("outcome.cautions.size") == 1
       expect reply.text_at("outcome.cautions.0.effect") == effect
       explanation = reply.text_at("outcome.cautions.0.explanation")
       expect [effect, "leaves out", "may be far off"].all(words => explanation.contains(words))
     }
 
-    expect calculate(heated_water).json_at("outcome.cautions") == "[]"
+    expect calculate(heated_pipe()).json_at("outcome.cautions") == "[]"
   })
 }
 
@@ -175,15 +167,15 @@ test "a calculation without an answer sends only why, and the working" with scen
   with_server(() => {
     admin = log_in("admin")
     store_examples(admin)
-    expect calculate(heated_water.replace(":300", ":27")).json_at("outcome")
+    expect calculate(pipe_problem(speed: 1.0, inlet: 27.0, wall: 350.0)).json_at("outcome")
       == `{"status":"outside_table","temperature":27,"lowest":280,"highest":370}`
 
-    slow = heated_water.replace(`"speed":1`, `"speed":0.053`)
-    cooled = slow.replace(":350", ":290").replace(":300", ":350")
+    cooled = pipe_problem(speed: 0.053, inlet: 350.0, wall: 290.0)
     expect calculate(cooled).json_at("outcome") == `{"status":"no_valid_correlation"}`
 
-    widened = samples.correlation_json("gnielinski").replace("3000", "2300")
-    expect admin.put("/correlations/gnielinski", widened).status() == 200
+    var widened = samples.correlation("gnielinski")
+    widened.ranges[0] = Range { group: :reynolds, min: 2_300.0, max: 5e6 }
+    expect admin.put("/correlations/gnielinski", json.encode(widened)).status() == 200
     reply = calculate(cooled)
     expect reply.status() == 200 and reply.json_at("outcome") == `{"status":"not_settled"}`
     expect not reply.contains("heat_rate") and not reply.contains("outlet_temperature")
@@ -193,7 +185,7 @@ test "a calculation without an answer sends only why, and the working" with scen
 test "a student who names an invalid correlation gets no answer, and is told why" with scenarios {
   with_server(() => {
     store_examples(log_in("admin"))
-    reply = calculate(naming(heated_water, `"hausen"`))
+    reply = calculate(heated_pipe(), "hausen")
     expect reply.status() == 200 and reply.json_at("outcome") == `{"status":"named_not_valid"}`
     expect reply.text_at("rejected.1.correlation") == "hausen"
     expect reply.text_at("rejected.1.explanation") == "It needs Re <= 2300."
@@ -206,9 +198,8 @@ test "an impossible flux gets only the far wall and why, with the working" with 
     admin = log_in("admin")
     store_examples(admin)
     expect admin.put("/fluids/air", samples.air_json).status() == 201
-    reply = calculate(
-      `{"fluid":"air","geometry":{"shape":"pipe","diameter":0.02,"length":0.2},"speed":20,"fluid_temperature":300,"heat_flux":-22000}`
-    )
+    problem = pipe_under_flux(speed: 20.0, inlet: 300.0, flux: -22_000.0, length: 0.2)
+    reply = calculate(problem, fluid: "air")
     temperature = reply.json_at("outcome.temperature")
     expect reply.status() == 200 and temperature.starts_with("-12.9")
     expect reply.json_at("outcome")

@@ -1,13 +1,12 @@
 // Drawn series of saves, deletes and power losses, against plain maps of what should be stored.
 import json
 import server/scenarios { TestClient, power_loss, start }
-import ../flow { Geometry, Plate, Problem }
 import ../fluid { Fluid }
 import ../main { with_server }
 import ../samples
 import ../selection
 import ../solver
-import ./clients { calculate, log_in, naming }
+import ./clients { calculate, log_in }
 
 // With so few names, steps often replace or delete what another saved.
 type Slot = a | b
@@ -63,9 +62,12 @@ fn take_step(admin: TestClient, edit stored: Stored, step: Step) {
 // The solver's proofs start from its arguments and end at its result, and this covers the rest.
 test "a student gets the solver's result for their own problem and what's stored now" (steps: Steps)
     with scenarios {
-  pipe = samples.pipe_problem(speed: 1.0, inlet: 300.0, wall: 350.0)
-  plate = Problem { ..pipe, geometry: Geometry.plate(Plate { length: 0.2, width: 3.0 }) }
-  under_flux = Problem { ..pipe, wall_temperature: none, heat_flux: 2_000.0 }
+  problems = [
+    samples.heated_pipe(),
+    samples.plate_problem(length: 0.2, speed: 1.0, from: 300.0, wall: 350.0, width: 3.0),
+    samples.pipe_under_flux(speed: 1.0, inlet: 300.0, flux: 2_000.0),
+  ]
+
   with_server(() => {
     admin = log_in("admin")
     var stored = Stored {}
@@ -78,9 +80,9 @@ test "a student gets the solver's result for their own problem and what's stored
       take_step(admin, edit stored, step)
       by_name = Map.of(stored.library.keys().sorted(), name => (copy name, stored.library[name]))
       for slot in Slot.all {
-        for problem in [pipe, plate, under_flux] {
-          body = `{"fluid":` + json.quote(slot.name) + "," + json.encode(problem)[1..]
-          (reply, named) = (calculate(body), calculate(naming(body, `"b"`)))
+        for problem in problems {
+          reply = calculate(problem, fluid: slot.name)
+          named = calculate(problem, "b", fluid: slot.name)
           match stored.fluids.get(slot.name) {
             some(fluid) => expect reply.body == json.encode(solver.solve(fluid, by_name, problem))
             none => expect reply.status() == 400
