@@ -26,6 +26,31 @@ test "friction is cautioned of once it's over a tenth of the wall's difference" 
   }
 }
 
+test "under a flux, friction goes by the answer's wall" {
+  cases: List<(F64, Text, List<Effect>)> = [
+    (5_000.0, "330.34", [:friction]),
+    (15_000.0, "390.14", []),
+  ]
+  for (flux, wall, expected) in cases {
+    problem = samples.pipe_under_flux(speed: 100.0, inlet: 300.0, flux: flux)
+    answer = answer_of_first_working(solve_air(problem))
+    expect answer.correlation == "gnielinski"
+    expect rounded(answer.result.wall_temperature) == wall and effects(answer) == expected
+  }
+}
+
+test "friction is cautioned of when the wall cools the fluid too" {
+  cases: List<(F64, Text, List<Effect>)> = [
+    (360.0, "-889.40", [:friction]),
+    (340.0, "-1330.74", []),
+  ]
+  for (wall, heat_rate, expected) in cases {
+    problem = samples.pipe_problem(speed: 100.0, inlet: 400.0, wall: wall)
+    answer = answer_of_first_working(solve_air(problem))
+    expect rounded(answer.result.heat_rate) == heat_rate and effects(answer) == expected
+  }
+}
+
 test "friction has to be over 1 K too" {
   expect effects(air_over_plate(each(5.0, 44.0), from: 300.0, wall: 300.0)).is_empty()
   expect effects(air_over_plate(45.0, from: 300.0, wall: 300.0)) == [:friction]

@@ -119,6 +119,19 @@ test "a plate whose fluid is beyond the table starts at its edge" {
   expect weak.outcome is :outside_table(outside) and rounded(outside.temperature) == "243.94"
 }
 
+test "a plate's mean that's beyond the table counts only if its correlation is valid" {
+  problem = plate_under_flux(length: 1.0, speed: 0.5, from: 340.0, flux: 2e5)
+  unnamed = solve_water(problem)
+  expect unnamed.outcome is :outside_table(outside) and rounded(outside.temperature) == "386.00"
+  expect unnamed.rounds.size == 3
+
+  named = solve_water(problem, "plate-laminar-flux")
+  expect named.outcome is :named_not_valid
+  expect named.rounds is [_, _, last] and rounded(last.trial?.next_temperature) == "478.24"
+  rejection = named.rejected.first_where(found => found.correlation == "plate-laminar-flux")
+  expect rejection?.explanation == "It needs Re <= 500000."
+}
+
 fn short_pipe(flux: F64) -> Problem {
   pipe_under_flux(speed: 20.0, inlet: 300.0, flux: flux, length: 0.2)
 }

@@ -58,6 +58,21 @@ test "the warnings are of the named correlation's temperatures" {
   expect differences(answer) == ["gnielinski 9.99"]
 }
 
+test "a flux that's impossible by one named correlation is solved by another" {
+  problem = pipe_under_flux(speed: 20.0, inlet: 300.0, flux: -22_000.0, length: 0.2)
+  refused = solve_air(problem, "gnielinski")
+  expect refused.outcome is :impossible(impossible) and rounded(impossible.temperature) == "-12.97"
+  expect refused.rounds.size == 4 and not refused.second_working
+
+  calculation = solve_air(problem, "dittus-boelter-cooling")
+  answer = answer_by(calculation, "dittus-boelter-cooling", rounds: 4)
+  expect rounded(answer.result.outlet_temperature) == "262.36" and not calculation.second_working
+  expect answer.warnings is [only] and only.place is :wall and rounded(only.temperature) == "15.23"
+  expect differences(answer) == ["gnielinski -10.24"]
+  other = answer.alternatives[0].result
+  expect other.wall_temperature is none and other.outlet_wall_temperature is none
+}
+
 test "air is cooled by the named correlation" {
   problem = pipe_problem(speed: 20.0, inlet: 400.0, wall: 300.0, length: 1.0)
   calculation = solve_air(problem, "dittus-boelter-cooling")

@@ -105,6 +105,15 @@ test "under a flux, a plate is warned of its peak, unless it's warned of its wal
   }
 }
 
+test "a plate can be warned of its fluid at one end of the table and its peak at the other" {
+  calculation = solve_air(plate_under_flux(length: 0.5, speed: 5.0, from: 240.0, flux: 2_500.0))
+  answer = answer_of(calculation)
+  expect answer.correlation == "plate-laminar-flux" and calculation.rounds.size == 5
+  expect answer.result.heat_rate == 1_250.0 and rounded(answer.result.wall_temperature) == "438.90"
+  expect summaries(answer.warnings) == ["fluid 240.00 below", "peak 538.35 above"]
+  expect answer.cautions.is_empty()
+}
+
 test "a plate's peak is allowed the far wall's rounding, and a pipe has no peak" {
   (end, outward) = each((280.0, -1.0), (370.0, 1.0))
   part = each(0.9e-12, 1.1e-12)

@@ -1,7 +1,7 @@
 // Saving, reading and deleting fluids and correlations.
 import json
 import server/scenarios { anonymous, kill, start }
-import ../fluid { Fluid }
+import ../fluid { Fluid, Properties }
 import ../main { with_server }
 import ../samples
 import ./clients { log_in }
@@ -49,6 +49,19 @@ test "a table that can't be interpolated is refused" with scenarios {
   })
 }
 
+test "a table has 2 to 1,000 rows" with scenarios {
+  row = samples.water().rows[0]
+  with_server(() => {
+    admin = log_in("admin")
+    for (size, status) in [(1, 400), (2, 201), (1_000, 201), (1_001, 400)] {
+      rows = List.filled_by(size, i => Properties { ..row, temperature: 280.0 + F64(i) })
+      reply = admin.put("/fluids/{size}", json.object().put("rows", rows).finish())
+      expect reply.status() == status
+      if status == 400 { expect reply.text_at("field") == "rows" }
+    }
+  })
+}
+
 test "a correlation survives a crash, anyone reads it, and an instructor deletes it"
     with scenarios {
   with_server(() => {
@@ -91,5 +104,30 @@ test "a correlation that makes no sense is refused, with the reason" with scenar
       reply = admin.put("/correlations/a", good.replace(part, replacement))
       expect reply.status() == 400 and reply.contains(reason)
     }
+  })
+}
+
+test "a correlation has at most 20 ranges" with scenarios {
+  hausen = samples.correlation("hausen")
+  with_server(() => {
+    admin = log_in("admin")
+    for (size, status) in [(20, 201), (21, 400)] {
+      body = json.object()
+        .put("shape", "pipe")
+        .put("nusselt", "{hausen.nusselt}")
+        .put("ranges", List.filled(size, hausen.ranges[0]))
+        .put("uncertainty_percent", hausen.uncertainty_percent)
+      reply = admin.put("/correlations/hausen", body.finish())
+      expect reply.status() == status
+      if status == 400 { expect reply.text_at("field") == "ranges" }
+    }
+  })
+}
+
+test "a name has at most 64 letters" with scenarios {
+  with_server(() => {
+    (admin, hausen) = (log_in("admin"), samples.correlation_json("hausen"))
+    expect admin.put("/correlations/{"a".repeat(64)}", hausen).status() == 201
+    expect admin.put("/correlations/{"a".repeat(65)}", hausen).status() == 404
   })
 }

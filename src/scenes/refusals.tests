@@ -102,6 +102,7 @@ test "a null counts as left out" with scenarios {
     left_out = submit(heated_pipe_with([]))
     expect left_out.text_at("outcome.status") == "solved"
     expect submit(heated_pipe_with([("correlation", "null")])).body == left_out.body
+    expect submit(heated_pipe_with([("heat_flux", "null")])).body == left_out.body
   })
 }
 
