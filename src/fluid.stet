@@ -21,10 +21,13 @@ pub data Fluid is Json { rows: Rows }
 pub fn Fluid.lowest(self) -> Kelvin { @rows[0].temperature }
 pub fn Fluid.highest(self) -> Kelvin { @rows[@rows.size - 1].temperature }
 
+// Whether the temperature is within the table, whose first and last rows count.
+pub fn Fluid.contains(self, temperature: F64) -> Bool { @lowest() <= temperature <= @highest() }
+
 // The temperature, or the table's nearer end if it's beyond the table.
 pub fn Fluid.nearest(self, temperature: F64) -> F64 { temperature.clamp(@lowest(), @highest()) }
 
-// Whether the temperature is within the table, whose first and last rows count.
+// The claims' own word for `contains`, so that one slip can't change both them and the code.
 pub spec fn covers(fluid: Fluid, temperature: F64) -> Bool {
   fluid.rows[0].temperature <= temperature <= fluid.rows[fluid.rows.size - 1].temperature
 }
@@ -93,7 +96,7 @@ pub fn Fluid.properties_at(self, temperature: F64) -> Properties? {
     any i in 1..@rows.size { is_linear(found, @rows[i - 1], @rows[i]) }
   }
 
-  if not (@lowest() <= temperature <= @highest()) { return none }
+  if not @contains(temperature) { return none }
   index = max(@rows.partition_point(row => row.temperature < temperature), 1)
   (below, above) = (@rows[index - 1], @rows[index])
   fraction = (temperature - below.temperature) / (above.temperature - below.temperature)

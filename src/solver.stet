@@ -749,7 +749,7 @@ fn not_valid(named: Text?) -> Outcome {
 fn invalid_at_rest(fluid: Fluid, problem: Problem, named: Text?, trial: Trial) -> Outcome {
   if problem.geometry is :pipe(_)
       and problem.heat_flux is not none
-      and fluid.properties_at(trial.next_temperature) is none {
+      and not fluid.contains(trial.next_temperature) {
     return outside_table(fluid, trial.next_temperature)
   }
 
@@ -765,7 +765,7 @@ fn outcome_at_rest(
   last: Round,
   trial: Trial,
 ) -> Outcome {
-  if fluid.properties_at(trial.next_temperature) is none {
+  if not fluid.contains(trial.next_temperature) {
     return outside_table(fluid, trial.next_temperature)
   }
 

@@ -91,7 +91,7 @@ pub fn list(fluid: Fluid, problem: Problem, transfer: Transfer) -> List<Warning>
   claim if result.is_empty() { covers_all(fluid, problem, transfer) }
 
   var found = List<Warning>()
-  if not is_within(fluid, problem.fluid_temperature) {
+  if not fluid.contains(problem.fluid_temperature) {
     found.push(warn(fluid, :fluid, problem.fluid_temperature))
   }
 
@@ -100,7 +100,7 @@ pub fn list(fluid: Fluid, problem: Problem, transfer: Transfer) -> List<Warning>
   }
 
   if problem.wall_temperature is some(given) {
-    if not is_within(fluid, given) { found.push(warn(fluid, :wall, given)) }
+    if not fluid.contains(given) { found.push(warn(fluid, :wall, given)) }
   } else if transfer.far_wall() is some(wall) and is_past_rounding(fluid, wall) {
     found.push(warn(fluid, :wall, wall))
   } else if peak_of(problem, transfer) is some(peak) and is_past_rounding(fluid, peak) {
@@ -117,16 +117,12 @@ fn peak_of(problem: Problem, transfer: Transfer) -> F64? {
   problem.fluid_temperature + 1.5 * flux / transfer.coefficient
 }
 
-fn is_within(fluid: Fluid, temperature: F64) -> Bool {
-  fluid.lowest() <= temperature <= fluid.highest()
-}
-
 // Whether a temperature that was worked out is beyond the table by more than rounding.
 fn is_past_rounding(fluid: Fluid, temperature: F64) -> Bool {
   claim result == is_clearly_beyond(fluid, temperature)
   claim result or nearly_covers(fluid, temperature)
 
-  not is_within(fluid, fluid.snap_to_end(temperature))
+  not fluid.contains(fluid.snap_to_end(temperature))
 }
 
 fn warn(fluid: Fluid, place: Place, temperature: F64) -> Warning {
