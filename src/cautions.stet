@@ -1,6 +1,6 @@
 // Tells a student of effects that every correlation leaves out, and that no range can state. The
 // answer still stands, since these are only rules of thumb.
-import ./flow { Problem, Transfer }
+import ./flow { Problem }
 import ./fluid { Fluid, Properties }
 
 const gravity = 9.81  // m/s²
@@ -12,16 +12,8 @@ pub table Effect | description: Str {
 
 pub data Caution { effect: Effect, explanation: Text }
 
-// The properties are the last round's, and the transfer is the answer's.
-pub fn list(
-  fluid: Fluid,
-  problem: Problem,
-  properties: Properties,
-  transfer: Transfer,
-) -> List<Caution> {
-  wall = (problem.wall_temperature else transfer.wall_temperature)
-    else panic("a flux gives a wall temperature")
-
+// The properties are the last round's, and `wall` is the answer's mean wall temperature.
+pub fn list(fluid: Fluid, problem: Problem, properties: Properties, wall: F64) -> List<Caution> {
   var found = List<Caution>()
   if friction_matters(problem, properties, wall) { found.push(caution(:friction)) }
   if buoyancy_matters(fluid, problem, wall) { found.push(caution(:buoyancy)) }

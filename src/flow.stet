@@ -10,6 +10,8 @@ import ./validity { Conditions, Nusselt }
 
 pub data Pipe { diameter: Positive, length: Positive }
 
+fn Pipe.wall_area(self) -> F64 { pi * @diameter * @length }
+
 // The fluid runs along the length, on one side.
 pub data Plate { length: Positive, width: Positive }
 
@@ -27,9 +29,11 @@ pub data Problem is Json {
   where (wall_temperature is none) != (heat_flux is none),
     "needs exactly one of wall_temperature and heat_flux"
 
-type Wall = temperature(Kelvin) | flux(Flux)
+pub type Wall = temperature(Kelvin) | flux(Flux)
 
-fn Problem.wall(self) -> Wall {
+// The code tells the kinds of wall apart by this. The claims go by the fields that the student
+// sent.
+pub fn Problem.wall(self) -> Wall {
   if @heat_flux is some(flux) { return :flux(flux) }
   :temperature(@wall_temperature else panic("a problem has one or the other"))
 }
@@ -54,7 +58,7 @@ pub fn Problem.first_estimate(self, fluid: Fluid) -> F64 {
 
 // A wall's temperature is only estimated under a flux.
 pub fn Problem.first_wall_estimate(self) -> F64? {
-  if @heat_flux is none { none } else { @fluid_temperature }
+  if @wall() is :flux(_) { @fluid_temperature } else { none }
 }
 
 fn Problem.direction(self) -> Direction? {
@@ -176,7 +180,7 @@ pub fn Flow.conditions(
   reynolds = mass_flux * @problem.geometry.scale() / properties.viscosity
   prandtl = properties.viscosity * properties.specific_heat / properties.conductivity
   common = Groups { reynolds, prandtl, peclet: reynolds * prandtl }
-  wall: WallKind = if @problem.heat_flux is none { :temperature } else { :flux }
+  wall: WallKind = if @problem.wall() is :flux(_) { :flux } else { :temperature }
   direction = @problem.direction()
   match @problem.geometry {
     :plate(_) => Conditions { shape: :plate, wall, direction, groups: common }
@@ -196,7 +200,12 @@ pub fn Flow.conditions(
 }
 
 fn Flow.wall_viscosity(self, fluid: Fluid, wall_estimate: F64?) -> F64? {
-  fluid.properties_at(try (@problem.wall_temperature else wall_estimate))?.viscosity
+  temperature: F64 = match @problem.wall() {
+    :temperature(given) => given
+    :flux(_) => try wall_estimate
+  }
+
+  fluid.properties_at(temperature)?.viscosity
 }
 
 // What follows from a Nusselt number.
@@ -296,7 +305,7 @@ pub fn Flow.transfer(self, properties: Properties, nusselt: Nusselt) -> Transfer
       nusselt,
       coefficient,
       heat_rate: flux * (plate.length * plate.width),
-      wall_temperature: from + flux / coefficient,
+      wall_temperature: @mean_wall(properties, coefficient),
     }
     (:pipe(pipe), :temperature(wall)) => {
       capacity_rate = @capacity_rate(pipe, properties)
@@ -318,8 +327,8 @@ pub fn Flow.transfer(self, properties: Properties, nusselt: Nusselt) -> Transfer
       }
     }
     (:pipe(pipe), :flux(flux)) => {
-      heat_rate = flux * (pi * pipe.diameter * pipe.length)
-      (rise, excess) = (heat_rate / @capacity_rate(pipe, properties), flux / coefficient)
+      heat_rate = flux * pipe.wall_area()
+      (rise, excess) = (@rise_under(flux, pipe, properties), flux / coefficient)
       prove -1e28 <= heat_rate <= 1e28 and is_toward(flux, 0.0, heat_rate)
       outlet = from + rise
       proof keeps_order(flux, from, rise, excess)
@@ -329,11 +338,27 @@ pub fn Flow.transfer(self, properties: Properties, nusselt: Nusselt) -> Transfer
         coefficient,
         heat_rate,
         outlet_temperature: outlet,
-        wall_temperature: from + rise / 2.0 + excess,
+        wall_temperature: @mean_wall(properties, coefficient),
         outlet_wall_temperature: outlet + excess,
       }
     }
   }
+}
+
+// The wall's mean temperature, which under a flux follows from the coefficient.
+pub fn Flow.mean_wall(self, properties: Properties, coefficient: F64) -> F64 {
+  from = @problem.fluid_temperature
+  match (@problem.geometry, @problem.wall()) {
+    (_, :temperature(given)) => given
+    (:plate(_), :flux(flux)) => from + flux / coefficient
+    (:pipe(pipe), :flux(flux)) =>
+      from + @rise_under(flux, pipe, properties) / 2.0 + flux / coefficient
+  }
+}
+
+// How much a flux warms the fluid between a pipe's inlet and its outlet.
+fn Flow.rise_under(self, flux: Flux, pipe: Pipe, properties: Properties) -> F64 {
+  flux * pipe.wall_area() / @capacity_rate(pipe, properties)
 }
 
 // Rounding never swaps two of a pipe's temperatures.
@@ -368,6 +393,7 @@ fn Flow.capacity_rate(self, pipe: Pipe, properties: Properties) -> F64 {
 
 // The temperature at which properties should have been read, if this transfer is right.
 pub fn Flow.next_estimate(self, fluid: Fluid, transfer: Transfer) -> F64 {
+  // A plate whose wall's temperature is given has neither, and its first estimate is final.
   far_end = transfer.outlet_temperature else transfer.wall_temperature
   fluid.halfway(@problem.fluid_temperature, far_end else return @problem.first_estimate(fluid))
 }

@@ -779,6 +779,7 @@ fn outcome_at_rest(
   }
 
   chosen = library[trial.correlation]
+  wall = flow.mean_wall(last.properties, transfer.coefficient)
   :solved(Answer {
     correlation: trial.correlation,
     formula: chosen.nusselt,
@@ -786,7 +787,7 @@ fn outcome_at_rest(
     result: transfer,
     alternatives: alternatives(library, flow, last, trial),
     warnings: warnings.list(fluid, flow.problem, transfer),
-    cautions: cautions.list(fluid, flow.problem, last.properties, transfer),
+    cautions: cautions.list(fluid, flow.problem, last.properties, wall),
   })
 }
 

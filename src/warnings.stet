@@ -99,7 +99,7 @@ pub fn list(fluid: Fluid, problem: Problem, transfer: Transfer) -> List<Warning>
     found.push(warn(fluid, :outlet, outlet))
   }
 
-  if problem.wall_temperature is some(given) {
+  if problem.wall() is :temperature(given) {
     if not fluid.contains(given) { found.push(warn(fluid, :wall, given)) }
   } else if transfer.far_wall() is some(wall) and is_past_rounding(fluid, wall) {
     found.push(warn(fluid, :wall, wall))
@@ -112,7 +112,7 @@ pub fn list(fluid: Fluid, problem: Problem, transfer: Transfer) -> List<Warning>
 
 // The trailing edge of a plate under a flux. The factor is exact only if the flow is laminar.
 fn peak_of(problem: Problem, transfer: Transfer) -> F64? {
-  flux = try problem.heat_flux
+  :flux(flux) = problem.wall() else return none
   if problem.geometry is :pipe(_) { return none }
   problem.fluid_temperature + 1.5 * flux / transfer.coefficient
 }
