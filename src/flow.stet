@@ -44,14 +44,14 @@ pub fn Problem.first_estimate(self, fluid: Fluid) -> F64 {
   claim if @geometry is :pipe(_) { result == @fluid_temperature }
   claim if @geometry is :plate(_) {
     match @wall_temperature {
-      some(wall) => result == fluid.halfway(@fluid_temperature, wall)
+      some(wall) => result == fluid.snapped_mean(@fluid_temperature, wall)
       none => result == min(max(@fluid_temperature, fluid.lowest()), fluid.highest())
     }
   }
 
   match (@geometry, @wall()) {
     (:pipe(_), _) => @fluid_temperature
-    (:plate(_), :temperature(wall)) => fluid.halfway(@fluid_temperature, wall)
+    (:plate(_), :temperature(wall)) => fluid.snapped_mean(@fluid_temperature, wall)
     (:plate(_), :flux(_)) => fluid.nearest(@fluid_temperature)
   }
 }
@@ -82,10 +82,8 @@ pub fn Geometry.scale(self) -> F64 {
 // A problem, with the properties that don't depend on the estimate.
 pub type Flow {
   pub readonly problem: Problem,
-  // At a pipe's inlet, in kg/(m²·s). A gas speeds up as it warms, but its mass flow is fixed.
-  mass_flux: F64,
+  inlet_density: Positive?,  // for a pipe
 }
-  claim 1e-19 <= @mass_flux <= 1e19
 
 // Whether the conditions have the problem's shape and kind of wall, and say what that does to its
 // fluid.
@@ -136,12 +134,11 @@ pub spec fn has_groups_of(
     }
 }
 
-// Whether a pipe's mass flux comes from this fluid's density at its inlet.
+// Whether a pipe has this fluid's density at its inlet, and a plate has no inlet.
 pub spec fn is_of_fluid(flow: Flow, fluid: Fluid) -> Bool {
-  if flow.problem.geometry is :pipe(_) {
-    fluid.properties_at(flow.problem.fluid_temperature) is some(inlet)
-      and identical(flow.mass_flux, inlet.density * flow.problem.speed)
-  }
+  if flow.problem.geometry is :plate(_) { return flow.inlet_density is none }
+  fluid.properties_at(flow.problem.fluid_temperature) is some(inlet)
+    and identical(flow.inlet_density, some(inlet.density))
 }
 
 // Returns none if the first estimate is outside the fluid's table.
@@ -153,7 +150,7 @@ pub fn Flow.of(fluid: Fluid, problem: Problem) -> Flow? {
   }
 
   start = try fluid.properties_at(problem.first_estimate(fluid))
-  Flow { problem, mass_flux: start.density * problem.speed }
+  Flow { problem, inlet_density: if problem.geometry is :pipe(_) { start.density } else { none } }
 }
 
 pub fn Flow.conditions(
@@ -172,12 +169,7 @@ pub fn Flow.conditions(
       == (@problem.geometry is :pipe(_) and covers(fluid, temperature))
   }
 
-  mass_flux = match @problem.geometry {
-    :pipe(_) => @mass_flux
-    :plate(_) => properties.density * @problem.speed
-  }
-
-  reynolds = mass_flux * @problem.geometry.scale() / properties.viscosity
+  reynolds = @mass_flux(properties) * @problem.geometry.scale() / properties.viscosity
   prandtl = properties.viscosity * properties.specific_heat / properties.conductivity
   common = Groups { reynolds, prandtl, peclet: reynolds * prandtl }
   wall: WallKind = if @problem.wall() is :flux(_) { :flux } else { :temperature }
@@ -197,6 +189,13 @@ pub fn Flow.conditions(
       Conditions { shape: :pipe, wall, direction, groups }
     }
   }
+}
+
+// In kg/(m²·s). A gas in a pipe speeds up as it warms, but its mass flow is fixed at the inlet.
+fn Flow.mass_flux(self, properties: Properties) -> F64 {
+  claim 1e-19 <= result <= 1e19
+
+  (@inlet_density else properties.density) * @problem.speed
 }
 
 fn Flow.wall_viscosity(self, fluid: Fluid, wall_estimate: F64?) -> F64? {
@@ -387,7 +386,7 @@ proof fn half_the_rise(inlet: Kelvin, rise: F64, excess: F64) {
 fn Flow.capacity_rate(self, pipe: Pipe, properties: Properties) -> F64 {
   claim 1e-47 <= result <= 1e47
 
-  mass_flow = @mass_flux * pi * pipe.diameter * pipe.diameter / 4.0
+  mass_flow = @mass_flux(properties) * pi * pipe.diameter * pipe.diameter / 4.0
   mass_flow * properties.specific_heat
 }
 
@@ -395,5 +394,5 @@ fn Flow.capacity_rate(self, pipe: Pipe, properties: Properties) -> F64 {
 pub fn Flow.next_estimate(self, fluid: Fluid, transfer: Transfer) -> F64 {
   // A plate whose wall's temperature is given has neither, and its first estimate is final.
   far_end = transfer.outlet_temperature else transfer.wall_temperature
-  fluid.halfway(@problem.fluid_temperature, far_end else return @problem.first_estimate(fluid))
+  fluid.snapped_mean(@problem.fluid_temperature, far_end else return @problem.first_estimate(fluid))
 }

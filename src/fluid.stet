@@ -36,7 +36,7 @@ pub spec fn is_at(temperature: F64, end: F64) -> Bool { (temperature - end).abs(
 
 // The mean of two temperatures. If only rounding puts that beyond an end of the table, it's the
 // end.
-pub fn Fluid.halfway(self, a: F64, b: F64) -> F64 {
+pub fn Fluid.snapped_mean(self, a: F64, b: F64) -> F64 {
   spec plain = (a + b) / 2.0
   spec first = @rows[0].temperature
   spec last = @rows[@rows.size - 1].temperature

@@ -105,7 +105,8 @@ spec fn is_at_mean(fluid: Fluid, problem: Problem, last: Round, transfer: Transf
   }
 
   other = far_end else return false
-  (fluid.halfway(problem.fluid_temperature, other) - last.properties.temperature).abs() <= 0.0001
+  (fluid.snapped_mean(problem.fluid_temperature, other) - last.properties.temperature).abs()
+    <= 0.0001
 }
 
 spec fn is_read_from(fluid: Fluid, properties: Properties) -> Bool {
@@ -143,7 +144,7 @@ spec fn tries_the_right_one(library: Library, named: Text?, round: Round) -> Boo
 }
 
 // Whether the trial's other numbers follow from its Nusselt number and its own round's properties.
-spec fn is_worked_out(fluid: Fluid, flow: Flow, round: Round) -> Bool {
+spec fn has_consistent_trial(fluid: Fluid, flow: Flow, round: Round) -> Bool {
   trial = round.trial else return true
   transfer = flow.transfer(round.properties, trial.nusselt)
   identical(trial.coefficient, transfer.coefficient)
@@ -238,7 +239,7 @@ spec fn gives_answer(
     and is_read_from(fluid, round.properties)
     and identical(round.conditions, flow.conditions(fluid, round.properties, round.wall_estimate))
     and validly_gives(library, round.conditions, name, trial.nusselt)
-    and is_worked_out(fluid, flow, round)
+    and has_consistent_trial(fluid, flow, round)
     and is_final(fluid, flow, round)
 }
 
@@ -516,7 +517,7 @@ fn work(
   // Each line of the working is right, and the last one is the answer's.
   claim every round in result.rounds { tries_the_right_one(library, named, round) }
   claim if Flow.of(fluid, problem) is some(flow) {
-    every round in result.rounds { is_worked_out(fluid, flow, round) }
+    every round in result.rounds { has_consistent_trial(fluid, flow, round) }
   }
 
   claim if result.outcome is :solved(answer) {
@@ -669,7 +670,7 @@ proof fn repeats_answer(
     and identical(fluid.properties_at(round.properties.temperature), some(again.properties))
     and identical(again.wall_estimate, round.wall_estimate)
   require identical(again.conditions, flow.conditions(fluid, again.properties, again.wall_estimate))
-  require tries_the_right_one(library, named, again), is_worked_out(fluid, flow, again)
+  require tries_the_right_one(library, named, again), has_consistent_trial(fluid, flow, again)
 
   claim is_final(fluid, flow, again)
 
@@ -714,7 +715,7 @@ fn work_round(
 ) -> Round {
   claim identical(result.properties, properties) and identical(result.wall_estimate, wall_estimate)
   claim identical(result.conditions, flow.conditions(fluid, properties, wall_estimate))
-  claim tries_the_right_one(library, named, result) and is_worked_out(fluid, flow, result)
+  claim tries_the_right_one(library, named, result) and has_consistent_trial(fluid, flow, result)
   claim if result.trial is some(trial) { suits_wall(library, flow.problem, trial.correlation) }
 
   conditions = flow.conditions(fluid, properties, wall_estimate)

@@ -43,7 +43,7 @@ pub State is saved_state.Stored {
     )
     proved require kept_correlations
 
-    // Every round of a calculation tries every correlation, so this limits a request's work.
+    // A round of a calculation may judge every correlation, so this limits a request's work.
     tx.guard_rule(
       "there are at most 200 correlations",
       correlations.size() <= 200,

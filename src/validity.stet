@@ -5,7 +5,7 @@ import ./groups { Group, Groups }
 import ./units { rounding_at }
 
 // All that a correlation is judged by. There's no direction if the wall and the fluid are equally
-// warm.
+// warm, or if the flux is zero.
 pub data Conditions is Json { shape: Shape, wall: WallKind, direction: Direction?, groups: Groups }
 
 // Anything else is no physical result, and could overflow what's worked out from it.

@@ -24,8 +24,12 @@ spec fn is_clearly_beyond(fluid: Fluid, temperature: F64) -> Bool {
 // Whether this temperature, at this place, is beyond the table. Only one that was worked out is
 // allowed rounding.
 spec fn is_beyond(fluid: Fluid, problem: Problem, place: Place, temperature: F64) -> Bool {
-  is_worked_out = place is :outlet | :peak or place is :wall and problem.heat_flux is not none
-  if is_worked_out { is_clearly_beyond(fluid, temperature) } else { not covers(fluid, temperature) }
+  allows_rounding = place is :outlet | :peak or place is :wall and problem.heat_flux is not none
+  if allows_rounding {
+    is_clearly_beyond(fluid, temperature)
+  } else {
+    not covers(fluid, temperature)
+  }
 }
 
 spec fn temperature_at(place: Place, problem: Problem, transfer: Transfer) -> F64? {

@@ -58,7 +58,7 @@ fn with_outlet(outlet_temperature: F64) -> Transfer {
   Transfer { nusselt: 1.0, coefficient: 1.0, heat_rate: 1.0, outlet_temperature }
 }
 
-test "only an outlet is allowed rounding, and only a part in 1e12" {
+test "an outlet is allowed a part in 1e12 for rounding, and a given temperature isn't" {
   (end, outward) = each((280.0, -1.0), (370.0, 1.0))
   (near, beyond) = (end * (1.0 + outward * 0.9e-12), end * (1.0 + outward * 1.1e-12))
   next = end.nextafter(end + outward)
