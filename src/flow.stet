@@ -56,11 +56,6 @@ pub fn Problem.first_estimate(self, fluid: Fluid) -> F64 {
   }
 }
 
-// A wall's temperature is only estimated under a flux.
-pub fn Problem.first_wall_estimate(self) -> F64? {
-  if @wall() is :flux(_) { @fluid_temperature } else { none }
-}
-
 fn Problem.direction(self) -> Direction? {
   (value, neutral): (F64, F64) = match @wall() {
     :temperature(wall) => (wall, @fluid_temperature)

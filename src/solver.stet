@@ -27,6 +27,13 @@ pub data Round {
   trial: Trial?,
 }
 
+// What a round starts from: the temperature at which it reads the properties, and under a flux the
+// wall's.
+data Estimates { temperature: F64, wall: F64? }
+
+// How far each round's estimates move toward those that the round before gave.
+type Steps = whole | half
+
 // A correlation's use in a round. One that isn't valid only moves the estimate along.
 pub data Trial {
   correlation: Text,
@@ -325,14 +332,20 @@ pub fn solve(fluid: Fluid, library: Library, problem: Problem, named: Text? = no
   require if named is some(name) { library.has(name) }
 
   // The reply is one whole working, so all that's claimed of `work` holds of it.
-  spec usual = work(fluid, library, problem, named)
+  spec usual = work(fluid, library, problem, named, first_estimates(fluid, problem), :whole)
   claim result.second_working or identical(result, usual)
   claim if result.second_working {
-    any restart: Round {
-      can_restart_from(fluid, problem, restart)
-        and work(fluid, library, problem, named, restart) returns _
-        and identical(result, work(fluid, library, problem, named, restart))
+    any restart: Estimates {
+      can_start_from(fluid, problem, restart)
+        and work(fluid, library, problem, named, restart, :half) returns _
+        and identical(result, work(fluid, library, problem, named, restart, :half))
     }
+  }
+
+  // A first working starts from the problem's own first estimates.
+  claim if not result.second_working and result.rounds.first() is some(round) {
+    round.properties.temperature == problem.first_estimate(fluid)
+      and if round.wall_estimate is some(wall) { wall == problem.fluid_temperature }
   }
 
   // A second working is shown only to give an answer where the first gave none.
@@ -349,14 +362,12 @@ pub fn solve(fluid: Fluid, library: Library, problem: Problem, named: Text? = no
       and is_within_rows(fluid, last.properties)
   }
 
-  first = work(fluid, library, problem, named)
-  if first.outcome is not :solved(_)
-      and named is some(name)
-      and restart_for_name(fluid, library, problem, name) is some(restart) {
-    return second_if_solved(first, work(fluid, library, problem, named, restart))
-  }
+  first = work(fluid, library, problem, named, first_estimates(fluid, problem), :whole)
+  if first.outcome is :solved(_) { return first }
 
-  retry_if_unsettled(fluid, library, problem, named, first)
+  start = second_start(fluid, library, problem, named, first.outcome) else return first
+  second = work(fluid, library, problem, named, start, :half)
+  if second.outcome is :solved(_) { second } else { first }
 }
 
 // If the service picks a correlation for my problem, naming it gets me an answer.
@@ -368,57 +379,59 @@ pub proof fn its_choice_can_be_named(fluid: Fluid, library: Library, problem: Pr
   }
 }
 
-fn retry_if_unsettled(
+// Where a second working starts, if a first that ended with no answer gets one.
+// allow(may-not-terminate): only a named problem is solved again, and then it has no name.
+fn second_start(
   fluid: Fluid,
   library: Library,
   problem: Problem,
   named: Text?,
-  take first: Calculation,
-) -> Calculation {
-  proved require every round in first.rounds { can_restart_from(fluid, problem, round) }
-  proved require ends_at_its_answer(fluid, library, problem, first)
+  first: Outcome,
+) -> Estimates? {
+  if named is some(name) {
+    unnamed = solve(fluid, library, problem)
+    if unnamed.outcome is :solved(answer) and answer.offers(name) {
+      return unnamed.rounds.last()?.estimates()
+    }
+  }
 
-  claim ends_at_its_answer(fluid, library, problem, result)
-
-  if first.outcome is not :not_settled { return first }
-  second = work(fluid, library, problem, named, restart: first.rounds[0])
-  second_if_solved(first, second)
+  if first is :not_settled { first_estimates(fluid, problem) } else { none }
 }
 
-fn second_if_solved(take first: Calculation, take second: Calculation) -> Calculation {
-  if second.outcome is :solved(_) { second } else { first }
+// Whether this correlation gives the answer or an alternative.
+fn Answer.offers(self, name: Str) -> Bool {
+  @correlation == name or @alternatives.any(other => other.correlation == name)
 }
 
-// The last round of the reply with no name, if this correlation is its answer or an alternative.
-fn restart_for_name(fluid: Fluid, library: Library, problem: Problem, name: Text) -> Round? {
-  first = work(fluid, library, problem, named: none)
-  unnamed = retry_if_unsettled(fluid, library, problem, none, first)
-  :solved(answer) = unnamed.outcome else return none
-  is_offered =
-    answer.correlation == name or answer.alternatives.any(other => other.correlation == name)
-  if is_offered { unnamed.rounds.last() } else { none }
+fn first_estimates(fluid: Fluid, problem: Problem) -> Estimates {
+  wall: F64? = if problem.wall() is :flux(_) { problem.fluid_temperature } else { none }
+  Estimates { temperature: problem.first_estimate(fluid), wall }
 }
 
-// Whether a working of this problem could have this round's estimates.
-spec fn can_restart_from(fluid: Fluid, problem: Problem, round: Round) -> Bool {
-  covers(fluid, round.properties.temperature)
-    and (round.wall_estimate is none) == (problem.heat_flux is none)
+fn Round.estimates(self) -> Estimates {
+  Estimates { temperature: @properties.temperature, wall: @wall_estimate }
+}
+
+// Whether a working of this problem could start from these estimates.
+spec fn can_start_from(fluid: Fluid, problem: Problem, start: Estimates) -> Bool {
+  (if covers(fluid, problem.first_estimate(fluid)) { covers(fluid, start.temperature) })
+    and (start.wall is none) == (problem.heat_flux is none)
     and if problem.geometry is :plate(_) and problem.heat_flux is none {
-      round.properties.temperature == problem.first_estimate(fluid)
+      start.temperature == problem.first_estimate(fluid)
     }
 }
 
-// One working. With a round to restart from, it's a second working, which starts where that round
-// did and takes half steps.
+// One working. A first working takes whole steps, and a second takes half steps.
 fn work(
   fluid: Fluid,
   library: Library,
   problem: Problem,
   named: Text?,
-  restart: Round? = none,
+  start: Estimates,
+  steps: Steps,
 ) -> Calculation {
   require if named is some(name) { library.has(name) }
-  proved require if restart is some(round) { can_restart_from(fluid, problem, round) }
+  proved require can_start_from(fluid, problem, start)
 
   // The answer's correlation is valid at the final conditions.
   claim if result.outcome is :solved(answer) {
@@ -494,16 +507,10 @@ fn work(
     has_groups_of(fluid, problem, round.properties, round.wall_estimate, round.conditions.groups)
   }
 
-  // The working starts from the first estimate or the restart's, and goes on only while that moves.
-  claim result.second_working == (restart is not none)
-  claim if restart is none and result.rounds.first() is some(first) {
-    first.properties.temperature == problem.first_estimate(fluid)
-      and if first.wall_estimate is some(wall) { wall == problem.fluid_temperature }
-  }
-
-  claim if restart is some(round) and result.rounds.first() is some(first) {
-    first.properties.temperature == round.properties.temperature
-      and identical(first.wall_estimate, round.wall_estimate)
+  // The working starts where it's told to, and goes on only while its estimates move.
+  claim result.second_working == (steps is :half)
+  claim if result.rounds.first() is some(first) {
+    first.properties.temperature == start.temperature and identical(first.wall_estimate, start.wall)
   }
 
   claim every round in result.rounds {
@@ -578,26 +585,22 @@ fn work(
   }
 
   // Naming an answer's correlation, and restarting from its last round, gives an answer again.
-  claim every round in result.rounds { can_restart_from(fluid, problem, round) }
+  claim every round in result.rounds { can_start_from(fluid, problem, round.estimates()) }
   claim ends_at_its_answer(fluid, library, problem, result)
 
-  spec restarts_at_answer = named is some(name)
-    and restart is some(round)
-    and gives_answer(fluid, library, problem, name, round)
+  spec restarts_at_answer = named is some(name) and any round: Round {
+    identical(round.estimates(), start) and gives_answer(fluid, library, problem, name, round)
+  }
+
   claim if restarts_at_answer { result.outcome is :solved(_) }
 
-  is_second = restart is not none
+  is_second = steps is :half
   flow = Flow.of(fluid, problem) else {
     outcome = outside_table(fluid, problem.first_estimate(fluid))
     return Calculation { outcome, rejected: [], rounds: [], second_working: is_second }
   }
 
-  (start, wall_start): (F64, F64?) = match restart {
-    some(round) => (round.properties.temperature, round.wall_estimate)
-    none => (problem.first_estimate(fluid), problem.first_wall_estimate())
-  }
-
-  var estimate = start, wall_estimate = wall_start
+  var estimate = start.temperature, wall_estimate = start.wall
   var rounds = List<Round>()
   loop {
     // The rounds so far form a chain that hasn't come to rest, and `estimate` is its next link.
@@ -608,15 +611,15 @@ fn work(
 
     invariant match rounds.last() {
       some(last) => leads_to(fluid, last, is_second, estimate, wall_estimate)
-        and rounds[0].properties.temperature == start
-        and identical(rounds[0].wall_estimate, wall_start)
-      none => identical(estimate, start) and identical(wall_estimate, wall_start)
+        and rounds[0].properties.temperature == start.temperature
+        and identical(rounds[0].wall_estimate, start.wall)
+      none => identical(estimate, start.temperature) and identical(wall_estimate, start.wall)
     }
 
     properties = fluid.properties_at(estimate) else panic("every estimate is within the table")
     round = work_round(fluid, library, named, flow, properties, wall_estimate)
     prove if restarts_at_answer { is_final(fluid, flow, round) } by {
-      repeats_answer(fluid, library, problem, flow, named, restart, round)
+      repeats_answer(fluid, library, problem, flow, named, start, round)
     }
 
     rounds.push(round)
@@ -660,27 +663,20 @@ proof fn repeats_answer(
   problem: Problem,
   flow: Flow,
   named: Text?,
-  restart: Round?,
+  start: Estimates,
   again: Round,
 ) {
   require identical(Flow.of(fluid, problem), some(flow))
-  require named is some(name)
-    and restart is some(round)
-    and gives_answer(fluid, library, problem, name, round)
-    and identical(fluid.properties_at(round.properties.temperature), some(again.properties))
-    and identical(again.wall_estimate, round.wall_estimate)
+  require named is some(name) and any round: Round {
+    identical(round.estimates(), start) and gives_answer(fluid, library, problem, name, round)
+  }
+
+  require identical(fluid.properties_at(start.temperature), some(again.properties))
+  require identical(again.wall_estimate, start.wall)
   require identical(again.conditions, flow.conditions(fluid, again.properties, again.wall_estimate))
   require tries_the_right_one(library, named, again), has_consistent_trial(fluid, flow, again)
 
   claim is_final(fluid, flow, again)
-
-  if restart is some(round) {
-    prove identical(again.properties, round.properties)
-    prove identical(again.conditions, round.conditions)
-    prove identical(again.trial?.nusselt, round.trial?.nusselt)
-    prove identical(again.trial?.next_temperature, round.trial?.next_temperature)
-    prove identical(again.trial?.next_wall_temperature, round.trial?.next_wall_temperature)
-  }
 }
 
 // The next round's estimates, of the mean and of the wall.
