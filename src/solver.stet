@@ -600,59 +600,37 @@ fn work(
     return Calculation { outcome, rejected: [], rounds: [], second_working: is_second }
   }
 
-  var estimate = start.temperature, wall_estimate = start.wall
-  var rounds = List<Round>()
+  var estimates = start, rounds = List<Round>()
   loop {
-    // The rounds so far form a chain that hasn't come to rest, and `estimate` is its next link.
+    // The rounds so far form a chain that hasn't come to rest, and `estimates` is its next link.
     invariant is_chained(fluid, rounds, is_second)
       and every round in rounds { is_moving(fluid, round) }
-    invariant (wall_estimate is none) == (problem.heat_flux is none)
+    invariant (estimates.wall is none) == (problem.heat_flux is none)
     invariant if restarts_at_answer { rounds.is_empty() }
 
     invariant match rounds.last() {
-      some(last) => leads_to(fluid, last, is_second, estimate, wall_estimate)
+      some(last) => leads_to(fluid, last, is_second, estimates.temperature, estimates.wall)
         and rounds[0].properties.temperature == start.temperature
         and identical(rounds[0].wall_estimate, start.wall)
-      none => identical(estimate, start.temperature) and identical(wall_estimate, start.wall)
+      none => identical(estimates, start)
     }
 
-    properties = fluid.properties_at(estimate) else panic("every estimate is within the table")
-    round = work_round(fluid, library, named, flow, properties, wall_estimate)
+    properties =
+      fluid.properties_at(estimates.temperature) else panic("every estimate is within the table")
+    round = work_round(fluid, library, named, flow, properties, estimates.wall)
     prove if restarts_at_answer { is_final(fluid, flow, round) } by {
       repeats_answer(fluid, library, problem, flow, named, start, round)
     }
 
     rounds.push(round)
-
-    trial = round.trial else return conclude(not_valid(named), library, rounds, is_second)
-
-    // An early estimate may overshoot the table on the way to an answer that's inside it, so the
-    // next round is at the table's edge instead.
-    next = fluid.nearest(trial.next_temperature)
-    prove identical(next, next_start(fluid, trial))
-    prove identical(estimate, round.properties.temperature)
-    is_at_rest = (next - estimate).abs() <= tolerance and is_wall_at_rest(round, trial)
-    prove is_moving(fluid, round) == not is_at_rest
-    prove 1.0 <= estimate <= 100_000.0
-    prove if next == estimate { (next - estimate).abs() <= tolerance }
-    if is_at_rest {
-      if not trial.is_valid {
-        return conclude(invalid_at_rest(fluid, problem, named, trial), library, rounds, is_second)
-      }
-
-      spec transfer = flow.transfer(properties, trial.nusselt)
-      prove identical(trial.next_wall_temperature, transfer.wall_temperature)
-      prove if problem.heat_flux is not none { wall_has_settled(round, transfer) }
-      return conclude(
-        outcome_at_rest(fluid, library, flow, round, trial),
-        library,
-        rounds,
-        is_second,
-      )
+    if rounds.size < max_rounds and round.next_estimates(fluid) is some(next) {
+      estimates = if is_second { estimates.halfway_to(next) } else { next }
+      continue
     }
 
-    if rounds.size == max_rounds { return conclude(:not_settled, library, rounds, is_second) }
-    (estimate, wall_estimate) = step(fluid, round, trial, is_second)
+    outcome = outcome_of(fluid, library, flow, named, round)
+    rejected = selection.rejections(library, round.conditions)
+    return Calculation { outcome, rejected, rounds, second_working: is_second }
   }
 }
 
@@ -679,26 +657,34 @@ proof fn repeats_answer(
   claim is_final(fluid, flow, again)
 }
 
-// The next round's estimates, of the mean and of the wall.
-fn step(fluid: Fluid, round: Round, trial: Trial, is_second: Bool) -> (F64, F64?) {
-  proved require identical(round.trial, some(trial))
-  proved require (round.wall_estimate is none) == (trial.next_wall_temperature is none)
+// Where a whole step would start the next round. Returns none if the working ends here, since this
+// round has no trial or has come to rest.
+fn Round.next_estimates(self, fluid: Fluid) -> Estimates? {
+  claim (result is not none) == is_moving(fluid, self)
+  claim if result is some(next) { leads_to(fluid, self, false, next.temperature, next.wall) }
 
-  claim leads_to(fluid, round, is_second, result.0, result.1)
-  claim (result.1 is none) == (trial.next_wall_temperature is none)
+  trial = try @trial
 
-  (next, next_wall) = (fluid.nearest(trial.next_temperature), trial.next_wall_temperature)
-  if not is_second { return (next, next_wall) }
+  // An early estimate may overshoot the table on the way to an answer that's inside it, so the
+  // next round is at the table's edge instead.
+  next = Estimates {
+    temperature: fluid.nearest(trial.next_temperature),
+    wall: trial.next_wall_temperature,
+  }
 
-  halfway = (round.properties.temperature + next) / 2.0
-  from = round.wall_estimate else return (halfway, next_wall)
-  (halfway, next_wall.map(to => (from + to) / 2.0))
+  if @estimates().is_near(next) { none } else { next }
 }
 
 // A wall whose temperature is given has nothing to settle.
-fn is_wall_at_rest(round: Round, trial: Trial) -> Bool {
-  estimate = round.wall_estimate else return true
-  trial.next_wall_temperature is some(next) and (next - estimate).abs() <= tolerance
+fn Estimates.is_near(self, next: Estimates) -> Bool {
+  is_mean_near = (next.temperature - @temperature).abs() <= tolerance
+  from = @wall else return is_mean_near
+  is_mean_near and next.wall is some(to) and (to - from).abs() <= tolerance
+}
+
+fn Estimates.halfway_to(self, next: Estimates) -> Estimates {
+  wall: F64? = if @wall is some(from) and next.wall is some(to) { (from + to) / 2.0 } else { none }
+  Estimates { temperature: (@temperature + next.temperature) / 2.0, wall }
 }
 
 fn work_round(
@@ -741,31 +727,19 @@ fn not_valid(named: Text?) -> Outcome {
   if named is none { :no_valid_correlation } else { :named_not_valid }
 }
 
-// The outcome once an invalid trial's estimate has stopped moving. A flux gives a pipe the same
-// mean whatever the correlation, so there the estimate still counts.
-fn invalid_at_rest(fluid: Fluid, problem: Problem, named: Text?, trial: Trial) -> Outcome {
-  if problem.geometry is :pipe(_)
-      and problem.heat_flux is not none
-      and not fluid.contains(trial.next_temperature) {
+// How a working ends, given its last round.
+fn outcome_of(fluid: Fluid, library: Library, flow: Flow, named: Text?, last: Round) -> Outcome {
+  trial = last.trial else return not_valid(named)
+  if last.next_estimates(fluid) is not none { return :not_settled }
+
+  // It may have come to rest at the table's edge, while its mean is beyond that. A flux gives a
+  // pipe the same mean whatever the correlation, so there even an invalid trial's counts.
+  is_set_by_flux = flow.problem.geometry is :pipe(_) and flow.problem.wall() is :flux(_)
+  if (trial.is_valid or is_set_by_flux) and not fluid.contains(trial.next_temperature) {
     return outside_table(fluid, trial.next_temperature)
   }
 
-  not_valid(named)
-}
-
-// The outcome once a valid trial's estimate has stopped moving, which it may have done at the
-// table's edge.
-fn outcome_at_rest(
-  fluid: Fluid,
-  library: Library,
-  flow: Flow,
-  last: Round,
-  trial: Trial,
-) -> Outcome {
-  if not fluid.contains(trial.next_temperature) {
-    return outside_table(fluid, trial.next_temperature)
-  }
-
+  if not trial.is_valid { return not_valid(named) }
   transfer = flow.transfer(last.properties, trial.nusselt)
   if impossible_wall(transfer) is some(temperature) {
     side = if temperature < 1.0 { "colder than 1 K" } else { "hotter than 100,000 K" }
@@ -820,16 +794,4 @@ fn without_impossible_walls(transfer: Transfer) -> Transfer {
 
 fn outside_table(fluid: Fluid, temperature: F64) -> Outcome {
   :outside_table(OutsideTable { temperature, lowest: fluid.lowest(), highest: fluid.highest() })
-}
-
-fn conclude(
-  take outcome: Outcome,
-  library: Library,
-  take rounds: List<Round>,
-  second_working: Bool,
-) -> Calculation {
-  require not rounds.is_empty()
-
-  rejected = selection.rejections(library, rounds[rounds.size - 1].conditions)
-  Calculation { outcome, rejected, rounds, second_working }
 }
