@@ -5,7 +5,8 @@ import json { Json }
 import server/http { Anyone, Request }
 import server/verbs { Verbs }
 import ./flow { Problem }
-import ./solver { Calculation }
+import ./solver
+import ./solver/working { Calculation }
 import ./state { database, Name }
 
 pub fn add_routes(edit router: http.Router<Text>) { router.read("POST /calculations", calculate) }

@@ -1,6 +1,7 @@
 import ./correlation { Range }
 import ./samples
-import ./solver { Answer, Calculation }
+import ./solver/answer { Answer }
+import ./solver/working { Calculation }
 import ./solving { answer_of, rounded, solve_air, solve_water }
 
 fn answer_of_first_working(calculation: Calculation) -> Answer {

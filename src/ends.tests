@@ -6,7 +6,8 @@ import ./fluid { Fluid, Properties }
 import ./formula
 import ./groups { Group }
 import ./samples
-import ./solver { Calculation }
+import ./solver
+import ./solver/working { Calculation }
 
 type Hundredths = Int where 1 <= it <= 999
 

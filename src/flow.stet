@@ -215,6 +215,12 @@ pub data Transfer is Json {
 // Of the wall temperatures that a flux gives, the one that's farthest from the fluid's.
 pub fn Transfer.far_wall(self) -> F64? { @outlet_wall_temperature else @wall_temperature }
 
+// The far wall, if it's outside the limits on a temperature.
+pub fn Transfer.impossible_wall(self) -> F64? {
+  wall = try @far_wall()
+  if Kelvin.of(wall) is none { wall } else { none }
+}
+
 // Whether the heat rate is the flux times the area, each wall is q/h from the fluid beside it, and
 // the right one counts as the far wall.
 pub spec fn follows_flux(problem: Problem, flux: F64, transfer: Transfer) -> Bool {

@@ -6,7 +6,11 @@ import ./drawn { Substance }
 import ./flow { Transfer }
 import ./groups { Group }
 import ./model { Candidate, Case, Ending, Guess, Working }
-import ./solver { Answer, Calculation, Outcome, Round }
+import ./solver
+import ./solver/answer { Answer }
+import ./solver/outcome { Outcome }
+import ./solver/round { Round }
+import ./solver/working { Calculation }
 
 fn is_close(found: F64?, expected: F64?) -> Bool {
   wanted = expected else return found is none

@@ -2,7 +2,8 @@
 import json
 import ./correlation { Correlation }
 import ./samples { heated_pipe, pipe_problem, pipe_under_flux, plate_problem, plate_under_flux }
-import ./solver { Answer, Calculation }
+import ./solver/answer { Answer }
+import ./solver/working { Calculation }
 import ./solving { answer_of, failure, rounded, solve_air, solve_water }
 
 // The answer, which has to be this correlation's, as does each of this many rounds.

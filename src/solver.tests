@@ -1,10 +1,16 @@
 // The expected numbers here were worked out apart from the program.
+import json
 import math
-import ./formula
 import ./correlation { Correlation, Range }
 import ./flow { Geometry, Pipe, Plate }
+import ./fluid { Properties }
+import ./formula
 import ./model { look_up }
 import ./samples { heated_pipe, pipe_problem, plate_problem }
+import ./selection { Rejection }
+import ./solver/answer { Answer }
+import ./solver/outcome { OutsideTable }
+import ./solver/round { Trial }
 import ./solving { answer_of, solve_air, solve_water }
 import ./units { Kelvin, Positive }
 

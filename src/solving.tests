@@ -3,7 +3,9 @@ import json
 import ./flow { Problem }
 import ./samples
 import ./selection { Library }
-import ./solver { Answer, Calculation }
+import ./solver
+import ./solver/answer { Answer }
+import ./solver/working { Calculation }
 
 pub fn solve_water(
   problem: Problem,

@@ -3,7 +3,7 @@ import json
 import ./correlation { Correlation }
 import ./flow { Problem }
 import ./samples
-import ./solver { Calculation }
+import ./solver/working { Calculation }
 import ./solving { answer_of, rounded, solve_water }
 
 fn temperatures(calculation: Calculation) -> List<Text> {

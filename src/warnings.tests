@@ -1,5 +1,5 @@
 import ./samples { pipe_problem, pipe_under_flux, plate_problem, plate_under_flux }
-import ./solver { Answer }
+import ./solver/answer { Answer }
 import ./solving { answer_of, rounded, solve_air, solve_water }
 
 // Each warning's place and temperature, and which side of the table it's explained as being on.

@@ -4,7 +4,7 @@ import tasks
 import server/scenarios { anonymous, as_user }
 import ../main { with_server }
 import ../samples { heated_pipe }
-import ../solver { Calculation }
+import ../solver/working { Calculation }
 import ./clients {
   account_paths, add_instructor, calculate, change_to_stolen, log_in, log_in_as_thief,
   made_up_correlation, restart_as, store_examples,
