@@ -5,7 +5,7 @@ import ../fluid { Fluid }
 import ../formula { Formula }
 import ../selection { Library, validly_gives }
 import ../validity { Conditions, Nusselt }
-import ../warnings { Warning }
+import ../warnings { Warning, covers_all, lists_warnings }
 import ./round { Round }
 
 pub data Answer {
@@ -32,6 +32,11 @@ pub fn Answer.of(
   name: Text,
   transfer: Transfer,
 ) -> Answer {
+  proved require identical(transfer, flow.transfer(last.properties, transfer.nusselt))
+
+  claim result.correlation == name and identical(result.result, transfer)
+  claim is_complete(fluid, library, flow, last, result)
+
   chosen = library[name]
   wall = flow.mean_wall(last.properties, transfer.coefficient)
   Answer {
@@ -77,6 +82,26 @@ fn alternatives(
 fn without_impossible_walls(transfer: Transfer) -> Transfer {
   if transfer.impossible_wall() is none { return transfer }
   Transfer { ..transfer, wall_temperature: none, outlet_wall_temperature: none }
+}
+
+// Whether the answer has the formula, the alternatives and the warnings that go with its result.
+pub spec fn is_complete(
+  fluid: Fluid,
+  library: Library,
+  flow: Flow,
+  last: Round,
+  answer: Answer,
+) -> Bool {
+  quotes_its_correlation(library, answer)
+    and lists_alternatives(library, last.conditions, answer.correlation, answer.alternatives)
+    and (every other in answer.alternatives {
+      is_compared(flow, last, answer.result.nusselt, other)
+    })
+    and (if flow.problem.heat_flux is not none and is_possible(answer.result.outlet_temperature) {
+      every other in answer.alternatives { is_all_possible(other.result) }
+    })
+    and lists_warnings(fluid, flow.problem, answer.result, answer.warnings)
+    and if answer.warnings.is_empty() { covers_all(fluid, flow.problem, answer.result) }
 }
 
 // Whether the answer shows the formula and the uncertainty of the correlation that it names.

@@ -3,7 +3,7 @@ import json { Json }
 import ../flow { Flow }
 import ../fluid { Fluid, covers }
 import ../selection { Library }
-import ./answer { Answer, is_possible }
+import ./answer { Answer, is_complete, is_possible }
 import ./round { Round, is_moving }
 
 pub type Outcome =
@@ -30,6 +30,9 @@ pub fn Outcome.of(
   named: Text?,
   last: Round,
 ) -> Outcome {
+  claim follows_from(fluid, flow, named, last, result)
+  claim if result is :solved(answer) { is_answer_of(fluid, library, flow, last, answer) }
+
   trial = last.trial else return not_valid(named)
   if last.next_estimates(fluid) is not none { return :not_settled }
 
@@ -94,4 +97,18 @@ pub spec fn reports_outside(fluid: Fluid, needed: F64, outcome: Outcome) -> Bool
     and identical(outside.temperature, needed)
     and outside.lowest == fluid.rows[0].temperature
     and outside.highest == fluid.rows[fluid.rows.size - 1].temperature
+}
+
+// Whether the answer is that of the last round's trial, with all that goes with it.
+pub spec fn is_answer_of(
+  fluid: Fluid,
+  library: Library,
+  flow: Flow,
+  last: Round,
+  answer: Answer,
+) -> Bool {
+  last.trial is some(trial)
+    and answer.correlation == trial.correlation
+    and identical(answer.result, flow.transfer(last.properties, trial.nusselt))
+    and is_complete(fluid, library, flow, last, answer)
 }

@@ -1,6 +1,6 @@
 // One line of a working, and the estimates that it gives the next.
 import ../flow { Flow, Problem }
-import ../fluid { Fluid, Properties }
+import ../fluid { Fluid, Properties, covers }
 import ../selection {
   Fit, Library, is_preferred, none_is_valid, none_stretches, stretches_to, validly_gives,
 }
@@ -55,11 +55,7 @@ pub fn Round.at(
   named: Text?,
   estimates: Estimates,
 ) -> Round {
-  claim identical(fluid.properties_at(estimates.temperature), some(result.properties))
-  claim identical(result.wall_estimate, estimates.wall)
-  claim identical(result.conditions, flow.conditions(fluid, result.properties, estimates.wall))
-  claim tries_the_right_one(library, named, result) and has_consistent_trial(fluid, flow, result)
-  claim if result.trial is some(trial) { suits_wall(library, flow.problem, trial.correlation) }
+  claim is_round_of(fluid, library, flow, named, result) and starts_from(result, estimates)
 
   properties =
     fluid.properties_at(estimates.temperature) else panic("every estimate is within the table")
@@ -95,6 +91,13 @@ pub fn Round.next_estimates(self, fluid: Fluid) -> Estimates? {
   claim (result is not none) == is_moving(fluid, self)
   claim if result is some(next) { leads_to(fluid, self, false, next.temperature, next.wall) }
 
+  // This is why a plate whose wall's temperature is given takes one round.
+  claim if covers(fluid, @properties.temperature)
+      and @wall_estimate is none
+      and @trial?.next_temperature == @properties.temperature {
+    result is none
+  }
+
   trial = try @trial
 
   // An early estimate may overshoot the table on the way to an answer that's inside it, so the
@@ -105,6 +108,26 @@ pub fn Round.next_estimates(self, fluid: Fluid) -> Estimates? {
   }
 
   if @estimates().is_near(next) { none } else { next }
+}
+
+// Whether all that the round shows follows from its own estimates.
+pub spec fn is_round_of(
+  fluid: Fluid,
+  library: Library,
+  flow: Flow,
+  named: Text?,
+  round: Round,
+) -> Bool {
+  is_read_from(fluid, round.properties)
+    and identical(round.conditions, flow.conditions(fluid, round.properties, round.wall_estimate))
+    and tries_the_right_one(library, named, round)
+    and (if round.trial is some(trial) { flow.transfer(round.properties, trial.nusselt) returns _ })
+    and has_consistent_trial(fluid, flow, round)
+}
+
+pub spec fn starts_from(round: Round, estimates: Estimates) -> Bool {
+  identical(round.properties.temperature, estimates.temperature)
+    and identical(round.wall_estimate, estimates.wall)
 }
 
 pub spec fn is_read_from(fluid: Fluid, properties: Properties) -> Bool {
@@ -148,13 +171,6 @@ pub spec fn has_consistent_trial(fluid: Fluid, flow: Flow, round: Round) -> Bool
   identical(trial.coefficient, transfer.coefficient)
     and identical(trial.next_temperature, flow.next_estimate(fluid, transfer))
     and identical(trial.next_wall_temperature, transfer.wall_temperature)
-}
-
-// This goes by what the student sent, and not by any round's conditions.
-pub spec fn suits_wall(library: Library, problem: Problem, name: Text) -> Bool {
-  library.get(name) is some(correlation)
-    and (if correlation.wall is :temperature { problem.wall_temperature is not none })
-    and (if correlation.wall is :flux { problem.heat_flux is not none })
 }
 
 // The trial's estimate, or the table's edge if the estimate is beyond that.
