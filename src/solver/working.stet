@@ -139,14 +139,12 @@ pub proof fn an_answer_repeats(
   claim again.outcome is :solved(_)
 
   if earlier.rounds.last() is some(last) and again.rounds.first() is some(first) {
-    prove identical(first.properties, last.properties)
     prove identical(first.conditions, last.conditions)
     prove last.trial is some(trial) and trial.is_valid and trial.correlation == name
     prove first.trial is some(trial) and trial.is_valid
     prove identical(first.trial?.nusselt, last.trial?.nusselt)
-    prove identical(first.trial?.next_temperature, last.trial?.next_temperature)
-    prove identical(first.trial?.next_wall_temperature, last.trial?.next_wall_temperature)
-    prove not is_moving(fluid, first)
-    prove again.rounds.size == 1
+
+    // The first round is at rest, as the earlier one was, so it's the last.
+    prove not is_moving(fluid, first) and again.rounds.size == 1
   }
 }
