@@ -1,5 +1,5 @@
-// A calculation, done slowly from the textbook and NOTES.md. It uses the program's types, and
-// none of its functions.
+// A calculation, done slowly from the textbook, README.md and NOTES.md. It uses the program's
+// types, and none of its functions.
 import math { pi }
 import ./correlation { Correlation }
 import ./flow { Problem }
